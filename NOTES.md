@@ -1,0 +1,22 @@
+# Notes
+
+## Open questions about the spec
+- **Where are the functions passed?** The spec has the user pass "the same functions to every call",
+  and leaves the interface to the builder. Here they're passed once, to `ParetoSet.new`, and the set
+  uses them in every later call, so they can't differ by mistake. The price is that they have to be
+  named functions, with any arguments that they store, and not closures.
+- **What if two different items have the same key?** The spec rules that out, and a set can't
+  detect it, since it forgets the items that it discards. An item whose key is a member's is taken
+  to be that member again, whatever its scores, so an insertion never updates a member.
+
+## Rules that must always hold
+1. The set holds exactly the items that nothing it was given beats, whatever order they came in.
+2. Different items that tie on everything are all kept, and no item is there twice.
+3. A beaten or repeated item changes nothing.
+4. An insertion tells the truth: it hands back exactly the members that it displaced, or names a
+   member that really beats the newcomer.
+5. Merging gives what one search of all the items would have, so the order, the grouping and any
+   repeats of the merges make no difference.
+
+## Other rules
+- With no criteria, all items tie, so all are kept.

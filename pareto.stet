@@ -1,0 +1,3 @@
+// Keeps the best trade-offs among items that are judged on several criteria.
+
+pub module
