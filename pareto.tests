@@ -1,0 +1,35 @@
+data Journey { name: Text, fare: Int, minutes: Int }
+
+fn by_fare(a: Journey, b: Journey) -> Comparison { prefer_lower(a.fare, b.fare) }
+fn by_duration(a: Journey, b: Journey) -> Comparison { prefer_lower(a.minutes, b.minutes) }
+
+fn journey(name: Str, fare: Int, minutes: Int) -> Journey { Journey { name, fare, minutes } }
+
+test "scores are compared in either direction" {
+  expect prefer_lower(1, 2) == :better and prefer_lower(2, 1) == :worse
+  expect prefer_higher(1, 2) == :worse and prefer_higher(2, 1) == :better
+  expect prefer_lower(2, 2) == :tied and prefer_higher(2, 2) == :tied
+  expect prefer_lower(Int.min_value(), Int.max_value()) == :better
+  expect prefer_lower("a", "b") == :better and prefer_higher((1, 2), (1, 1)) == :better
+  expect prefer_lower(-0.0, 0.0) == :tied
+}
+
+test "a NaN is the worst score in both directions" {
+  nan = 0.0 / 0.0
+  number = each(-F64.infinity(), 0.0, F64.infinity())
+  expect prefer_lower(number, nan) == :better and prefer_lower(nan, number) == :worse
+  expect prefer_higher(number, nan) == :better and prefer_higher(nan, number) == :worse
+  expect prefer_lower(nan, nan) == :tied and prefer_higher(nan, nan) == :tied
+  expect prefer_lower((0.0, nan), (number, 1.0)) == :worse
+}
+
+test "an item wins if it's better on one criterion and worse on none" {
+  criteria: List<Criterion<Journey>> = [by_fare, by_duration]
+  train = journey("train", 40, 120)
+  expect winner(criteria, train, journey("dearer", 41, 120)) == :first
+  expect winner(criteria, train, journey("slower", 40, 121)) == :first
+  expect winner(criteria, train, journey("cheaper and faster", 39, 119)) == :second
+  expect winner(criteria, train, journey("cheaper but slower", 39, 121)) == :neither
+  expect winner(criteria, train, journey("faster but dearer", 41, 119)) == :neither
+  expect winner(criteria, train, journey("twin", 40, 120)) == :neither
+}
