@@ -1,4 +1,7 @@
 // Keeps the best trade-offs among items that are judged on several criteria.
+//
+// One item beats another if it's at least as good on every criterion and better on one. A set holds
+// exactly the items that nothing it was given beats, whatever order they came in.
 
 pub module
 
@@ -8,6 +11,74 @@ pub type Comparison = better | tied | worse
 // Says how its first argument fares against its second. It has to be consistent, which means that
 // it puts all items in one order, where ties are allowed.
 pub type Criterion<Item> = fn(Item, Item) -> Comparison
+
+pub type ParetoSet<Item: Owned, K: Key + Ordered + Owned> {
+  pub readonly key_of: fn(Item) -> K,
+  pub readonly criteria: List<Criterion<Item>>,
+  // The members, in order of key, so that sets with the same members are equal.
+  pub readonly items: List<Item>,
+}
+
+// What became of an item that was inserted.
+pub type Insertion<Item, K> =
+  | added(List<Item>)  // It's now a member, and displaced these, which are in order of key.
+  | beaten_by(K)       // Nothing changed, since the member with this key beats it.
+  | repeated           // Nothing changed, since it's a member already.
+
+// Returns an empty set. key_of has to give each distinct item a key of its own.
+pub fn ParetoSet.new(
+  take key_of: fn(Item) -> K,
+  take criteria: List<Criterion<Item>>,
+) -> ParetoSet<Item, K> {
+  ParetoSet { key_of, criteria, items: [] }
+}
+
+// Returns the member that has this key, in O(log n) time.
+pub fn ParetoSet.get(self, key: K) -> read Item? {
+  member = try @items.get(position(@items, @key_of, key))
+  if @key_of(member) == key { member } else { none }
+}
+
+// Adds an item unless it's repeated or beaten, and removes the members that it beats. It takes O(n)
+// comparisons on each criterion.
+pub fn ParetoSet.insert(edit self, take item: Item) -> Insertion<Item, K> {
+  key = @key_of(item)
+  if @get(key) is not none { return :repeated }
+
+  // The first member that wins or loses decides. If the item beats that one then no other member
+  // beats the item, or it would beat that one too.
+  var displaced = List<Item>()
+  if @items.find_where(member => winner(@criteria, member, item) != :neither) is some(at) {
+    if winner(@criteria, @items[at], item) == :first { return :beaten_by(@key_of(@items[at])) }
+    displaced = remove_beaten(edit @items, at, @criteria, item)
+  }
+
+  @items.insert(position(@items, @key_of, key), item)
+  :added(displaced)
+}
+
+// Where an item with this key is, or would go, in a list that's in order of key.
+fn position<Item, K: Ordered>(items: [Item], key_of: fn(Item) -> K, key: K) -> Size {
+  items.partition_point(item => key_of(item) < key)
+}
+
+// Moves out the items from `start` on that the newcomer beats. Both lists keep their order.
+fn remove_beaten<Item: Owned>(
+  edit items: List<Item>,
+  start: Size,
+  criteria: [Criterion<Item>],
+  newcomer: Item,
+) -> List<Item> {
+  require start <= items.size
+
+  var beaten = List<Item>()
+  rest = items.split_off(start)
+  for item in take rest {
+    if winner(criteria, item, newcomer) == :second { beaten.push(item) } else { items.push(item) }
+  }
+
+  beaten
+}
 
 // Compares two scores where less is better, such as fares. A NaN is worse than any number, and ties
 // with another NaN. If it tied with everything, as `<` would have it, the order would be
