@@ -25,6 +25,16 @@ pub type Insertion<Item, K> =
   | beaten_by(K)       // Nothing changed, since the member with this key beats it.
   | repeated           // Nothing changed, since it's a member already.
 
+// Two sets can only be merged if they have the same key function and the same list of criteria.
+// Otherwise each may have discarded items that the other would keep.
+pub data DifferentFunctions {}
+
+DifferentFunctions is Shown {
+  fn text(self) -> Text {
+    "can't merge Pareto sets that have different keys or criteria"
+  }
+}
+
 // Returns an empty set. key_of has to give each distinct item a key of its own.
 pub fn ParetoSet.new(
   take key_of: fn(Item) -> K,
@@ -55,6 +65,25 @@ pub fn ParetoSet.insert(edit self, take item: Item) -> Insertion<Item, K> {
 
   @items.insert(position(@items, @key_of, key), item)
   :added(displaced)
+}
+
+// Leaves the set as if it had been given the other set's items too. Members of one set never beat
+// each other, so only pairs from different sets are compared, which takes O(n × m) comparisons.
+pub fn ParetoSet.merge(edit self, take other: ParetoSet<Item, K>) fails DifferentFunctions {
+  if other.key_of != @key_of or other.criteria != @criteria { fail DifferentFunctions {} }
+
+  newcomers = other.items.into_filtered(item => {
+    @get(@key_of(item)) is none and not is_beaten(@criteria, item, @items)
+  })
+
+  // An item that was just turned away can't beat a member, or another member would too.
+  @items.retain(member => not is_beaten(@criteria, member, newcomers))
+  @items.append(newcomers)
+  @items.sort_by(@key_of)
+}
+
+fn is_beaten<Item>(criteria: [Criterion<Item>], item: Item, rivals: [Item]) -> Bool {
+  rivals.any(rival => winner(criteria, rival, item) == :first)
 }
 
 // Where an item with this key is, or would go, in a list that's in order of key.

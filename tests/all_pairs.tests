@@ -72,3 +72,30 @@ test "so does every sequence of four points from a small grid" {
     check_insertions([1, 10, 100, 1000].map(place => grid_point(code / place % 10)), 2)
   }
 }
+
+fn set_of(points: [Point], count: CriterionCount) -> ParetoSet<Point, Int> {
+  var set = empty_set(count)
+  for point in points { _ = set.insert(point) }
+  set
+}
+
+fn merged(take a: ParetoSet<Point, Int>, take b: ParetoSet<Point, Int>) -> ParetoSet<Point, Int> {
+  a.merge(b)
+  a
+}
+
+test "a merge agrees with comparing every pair" (a: List<Point>, b: List<Point>, c: List<Point>) {
+  count = each(0..=3)
+
+  // Both searches see b, so that the sets overlap.
+  expect merged(set_of(a + b, count), set_of(b + c, count)).items == unbeaten(a + b + c, count)
+}
+
+test "merges can go in any order" (xs: List<Point>, ys: List<Point>, zs: List<Point>) {
+  count = each(0..=3)
+  (a, b, c) = (set_of(xs, count), set_of(ys, count), set_of(zs, count))
+  expect merged(merged(a, b), c) == merged(a, merged(b, c))
+  expect merged(a, b) == merged(b, a)
+  expect merged(a, a) == a
+  expect merged(a, empty_set(count)) == a
+}

@@ -1,5 +1,5 @@
 // Examples of what a user sees.
-import pareto { Comparison, ParetoSet, prefer_higher, prefer_lower }
+import pareto { Comparison, DifferentFunctions, ParetoSet, prefer_higher, prefer_lower }
 
 data Journey { name: Text, fare: Int, minutes: Int }
 
@@ -69,6 +69,36 @@ test "with no criteria, everything is kept" {
   var all = ParetoSet.new(name_of, [])
   for journey in [train, bus, train] { _ = all.insert(journey) }
   expect all.items == [bus, train]
+}
+
+test "a merge keeps the best of both sets, and a shared member once" {
+  express = Journey { name: "express", fare: 40, minutes: 100 }
+  minibus = Journey { name: "minibus", fare: 30, minutes: 240 }
+  var best = best_of([bus, coach, train])
+  best.merge(best_of([bus, express, minibus, plane]))
+  expect best.items == [bus, coach, express, plane]
+}
+
+test "a merge keeps items from different sets that tie" {
+  tram = Journey { ..train, name: "tram" }
+  var best = best_of([tram])
+  best.merge(best_of([train]))
+  expect best.items == [train, tram]
+}
+
+fn shouted_name(journey: Journey) -> Text { journey.name.upper_ascii() }
+
+test "sets with different functions can't be merged" {
+  var best = best_of([bus])
+  var other = each(
+    ParetoSet.new(name_of, [by_fare]),
+    ParetoSet.new(name_of, [by_duration, by_fare]),
+    ParetoSet.new(shouted_name, [by_fare, by_duration]),
+  )
+
+  _ = other.insert(train)
+  expect best.merge(other) fails DifferentFunctions {}
+  expect best.items == [bus]
 }
 
 unique type Circuit { id: Int, scores: [F64; 2] }
