@@ -1,0 +1,43 @@
+// A journey planner that weighs fare against duration. Two searches run apart, and then combine
+// what they found.
+import pareto { Comparison, ParetoSet, prefer_lower }
+
+data Journey { name: Text, fare: Int, minutes: Int }
+
+fn name_of(journey: Journey) -> Text { journey.name }
+fn by_fare(a: Journey, b: Journey) -> Comparison { prefer_lower(a.fare, b.fare) }
+fn by_duration(a: Journey, b: Journey) -> Comparison { prefer_lower(a.minutes, b.minutes) }
+
+fn search(journeys: [Journey]) -> ParetoSet<Journey, Text> {
+  var best = ParetoSet.new(name_of, [by_fare, by_duration])
+  for journey in journeys {
+    Console.print(match best.insert(journey) {
+      :added([]) => "{journey.name} is kept"
+      :added(displaced) => "{journey.name} displaces {displaced.map(name_of).join(" and ")}"
+      :beaten_by(name) => "{journey.name} is beaten by {name}"
+      :repeated => "{journey.name} was found already"
+    })
+  }
+
+  best
+}
+
+fn main() {
+  var best = search([
+    Journey { name: "bus", fare: 15, minutes: 300 },
+    Journey { name: "coach", fare: 25, minutes: 240 },
+    Journey { name: "car share", fare: 25, minutes: 180 },
+    Journey { name: "taxi", fare: 200, minutes: 180 },
+    Journey { name: "bus", fare: 15, minutes: 300 },
+  ])
+
+  best.merge(search([
+    Journey { name: "slow train", fare: 30, minutes: 200 },
+    Journey { name: "express", fare: 60, minutes: 90 },
+  ]))
+
+  Console.print("\nThe best trade-offs:")
+  for journey in best.items.sorted_by(journey => journey.fare) {
+    Console.print("  {journey.name}: ${journey.fare}, {journey.minutes} minutes")
+  }
+}
