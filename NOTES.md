@@ -20,4 +20,3 @@
 
 ## Other rules
 - With no criteria, all items tie, so all are kept.
-- In a merge, as in an insertion, the member stays if the other set has an item with its key.

@@ -55,16 +55,13 @@ pub fn ParetoSet.insert(edit self, take item: Item) -> Insertion<Item, K> {
   key = @key_of(item)
   if @get(key) is not none { return :repeated }
 
-  // The first member that wins or loses decides. If the item beats that one then no other member
-  // beats the item, or it would beat that one too.
-  var displaced = List<Item>()
-  if @items.find_where(member => winner(@criteria, member, item) != :neither) is some(at) {
-    if winner(@criteria, @items[at], item) == :first { return :beaten_by(@key_of(@items[at])) }
-    displaced = remove_beaten(edit @items, at, @criteria, item)
+  match challenge(edit @items, @criteria, item) {
+    :lost_to(at) => :beaten_by(@key_of(@items[at]))
+    :displaced(losers) => {
+      @items.insert(position(@items, @key_of, key), item)
+      :added(losers)
+    }
   }
-
-  @items.insert(position(@items, @key_of, key), item)
-  :added(displaced)
 }
 
 // Leaves the set as if it had been given the other set's items too. Members of one set never beat
@@ -72,23 +69,36 @@ pub fn ParetoSet.insert(edit self, take item: Item) -> Insertion<Item, K> {
 pub fn ParetoSet.merge(edit self, take other: ParetoSet<Item, K>) fails DifferentFunctions {
   if other.key_of != @key_of or other.criteria != @criteria { fail DifferentFunctions {} }
 
-  newcomers = other.items.into_filtered(item => {
-    @get(@key_of(item)) is none and not is_beaten(@criteria, item, @items)
-  })
+  var newcomers = List<Item>()
+  for item in take other.items {
+    if @get(@key_of(item)) is not none { continue }
+    if challenge(edit @items, @criteria, item) is :displaced(_) { newcomers.push(item) }
+  }
 
-  // An item that was just turned away can't beat a member, or another member would too.
-  @items.retain(member => not is_beaten(@criteria, member, newcomers))
   @items.append(newcomers)
   @items.sort_by(@key_of)
-}
-
-fn is_beaten<Item>(criteria: [Criterion<Item>], item: Item, rivals: [Item]) -> Bool {
-  rivals.any(rival => winner(criteria, rival, item) == :first)
 }
 
 // Where an item with this key is, or would go, in a list that's in order of key.
 fn position<Item, K: Ordered>(items: [Item], key_of: fn(Item) -> K, key: K) -> Size {
   items.partition_point(item => key_of(item) < key)
+}
+
+type Outcome<Item> = lost_to(Size) | displaced(List<Item>)
+
+// Finds a member that beats the newcomer, or else removes the members that the newcomer beats.
+fn challenge<Item: Owned>(
+  edit members: List<Item>,
+  criteria: [Criterion<Item>],
+  newcomer: Item,
+) -> Outcome<Item> {
+  // The first member that wins or loses decides. If the newcomer beats that one then no other
+  // member beats the newcomer, or it would beat that one too.
+  at = members.find_where(member => winner(criteria, member, newcomer) != :neither)
+    else return :displaced([])
+
+  if winner(criteria, members[at], newcomer) == :first { return :lost_to(at) }
+  :displaced(remove_beaten(edit members, at, criteria, newcomer))
 }
 
 // Moves out the items from `start` on that the newcomer beats. Both lists keep their order.
