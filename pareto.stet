@@ -18,6 +18,7 @@ pub type ParetoSet<Item: Owned, K: Key + Ordered + Owned> {
   // The members, in order of key, so that sets with the same members are equal.
   pub readonly items: List<Item>,
 }
+  claim every pub method { @has_same_functions(old self) }
 
 // What became of an item that was inserted.
 pub type Insertion<Item, K> =
@@ -40,11 +41,19 @@ pub fn ParetoSet.new(
   take key_of: fn(Item) -> K,
   take criteria: List<Criterion<Item>>,
 ) -> ParetoSet<Item, K> {
+  claim result.items.is_empty() and result.is_valid() == are_consistent(old criteria)
+  claim identical(result.key_of, old key_of) and identical(result.criteria, old criteria)
+
   ParetoSet { key_of, criteria, items: [] }
 }
 
 // Returns the member that has this key, in O(log n) time.
 pub fn ParetoSet.get(self, key: K) -> read Item? {
+  claim if result is some(found) { holds(@items, found) and @key_of(found) == key }
+  claim if @is_valid() and result is none {
+    every member in @items { @key_of(member) != key }
+  }
+
   member = try @items.get(position(@items, @key_of, key))
   if @key_of(member) == key { member } else { none }
 }
@@ -52,6 +61,35 @@ pub fn ParetoSet.get(self, key: K) -> read Item? {
 // Adds an item unless it's repeated or beaten, and removes the members that it beats. It takes O(n)
 // comparisons on each criterion.
 pub fn ParetoSet.insert(edit self, take item: Item) -> Insertion<Item, K> {
+  spec newcomer = old item
+  spec before = old @items
+  spec was_valid = (old self).is_valid()
+
+  claim if was_valid { @is_valid() }
+  claim if was_valid {
+    (result is :repeated) == any member in before { @key_of(member) == @key_of(newcomer) }
+  }
+
+  // A beaten or repeated item changes nothing.
+  claim if result is not :added(_) { identical(self, old self) }
+
+  // The member that's named does beat the item.
+  claim if was_valid and result is :beaten_by(named) {
+    any member in before {
+      @key_of(member) == named and beats(@criteria, member, newcomer)
+    }
+  }
+
+  // An item only gets in if no member beats it, and it displaces exactly those that it beats.
+  claim if was_valid and result is :added(displaced) {
+    is_unbeaten(@criteria, newcomer, before)
+      and identical(displaced, before.filter(member => beats(@criteria, newcomer, member)))
+      and every x: Item {
+        holds(@items, x)
+          == (identical(x, newcomer) or (holds(before, x) and not beats(@criteria, newcomer, x)))
+      }
+  }
+
   key = @key_of(item)
   if @get(key) is not none { return :repeated }
 
@@ -81,6 +119,11 @@ pub fn ParetoSet.merge(edit self, take other: ParetoSet<Item, K>) fails Differen
 
 // Where an item with this key is, or would go, in a list that's in order of key.
 fn position<Item, K: Ordered>(items: [Item], key_of: fn(Item) -> K, key: K) -> Size {
+  claim result <= items.size
+  claim if is_in_key_order(items, key_of) {
+    every at, item in items { (key_of(item) < key) == (at < result) }
+  }
+
   items.partition_point(item => key_of(item) < key)
 }
 
@@ -92,12 +135,48 @@ fn challenge<Item: Owned>(
   criteria: [Criterion<Item>],
   newcomer: Item,
 ) -> Outcome<Item> {
+  spec before = old members
+
+  claim if result is :lost_to(at) { at < members.size and identical(members, before) }
+  claim if are_consistent(criteria) and result is :lost_to(at) {
+    beats(criteria, members[at], newcomer)
+  }
+
+  claim if are_consistent(criteria)
+      and has_no_loser(criteria, before)
+      and result is :displaced(losers) {
+    is_unbeaten(criteria, newcomer, before)
+      and identical(losers, before.filter(member => beats(criteria, newcomer, member)))
+      and identical(members, before.filter(member => not beats(criteria, newcomer, member)))
+  }
+
   // The first member that wins or loses decides. If the newcomer beats that one then no other
   // member beats the newcomer, or it would beat that one too.
   at = members.find_where(member => winner(criteria, member, newcomer) != :neither)
     else return :displaced([])
 
   if winner(criteria, members[at], newcomer) == :first { return :lost_to(at) }
+  proof if are_consistent(criteria) and has_no_loser(criteria, before) {
+    prove every member in before { not beats(criteria, member, newcomer) } by {
+      beating_is_transitive(criteria, member, newcomer, before[at])
+    }
+
+    filter_none(before[..at], member => beats(criteria, newcomer, member))
+    filter_all(before[..at], member => not beats(criteria, newcomer, member))
+    filter_join(before[..at], before[at..], member => beats(criteria, newcomer, member))
+    filter_join(before[..at], before[at..], member => not beats(criteria, newcomer, member))
+    filter_same(
+      before[at..],
+      member => beats(criteria, newcomer, member),
+      member => winner(criteria, member, newcomer) == :second,
+    )
+    filter_same(
+      before[at..],
+      member => not beats(criteria, newcomer, member),
+      member => winner(criteria, member, newcomer) != :second,
+    )
+  }
+
   :displaced(remove_beaten(edit members, at, criteria, newcomer))
 }
 
@@ -109,6 +188,13 @@ fn remove_beaten<Item: Owned>(
   newcomer: Item,
 ) -> List<Item> {
   require start <= items.size
+  spec tail = (old items)[start..]
+
+  claim identical(result, tail.filter(item => winner(criteria, item, newcomer) == :second))
+  claim identical(
+    items,
+    (old items)[..start] + tail.filter(item => winner(criteria, item, newcomer) != :second),
+  )
 
   var beaten = List<Item>()
   rest = items.split_off(start)
@@ -146,8 +232,19 @@ type Winner = first | second | neither
 
 // Settles both directions in one pass, so that no criterion is asked twice about a pair.
 fn winner<Item>(criteria: [Criterion<Item>], first: Item, second: Item) -> Winner {
+  claim if are_consistent(criteria) {
+    (result == :first) == beats(criteria, first, second)
+      and (result == :second) == beats(criteria, second, first)
+  }
+
   var leader = Winner.neither
-  for criterion in criteria {
+  for at, criterion in criteria {
+    invariant (leader == :first)
+      == any i in 0..at { verdict(criteria, i, first, second) == :better }
+    invariant (leader == :second)
+      == any i in 0..at { verdict(criteria, i, first, second) == :worse }
+
+    prove verdict(criteria, at, first, second) == criterion(first, second)
     match criterion(first, second) {
       :better => if leader == :second { return :neither } else { leader = :first }
       :worse => if leader == :first { return :neither } else { leader = :second }
@@ -156,4 +253,72 @@ fn winner<Item>(criteria: [Criterion<Item>], first: Item, second: Item) -> Winne
   }
 
   leader
+}
+
+// The claims are written in terms of these definitions, which are never compiled.
+
+// The criteria are consistent, no key is there twice, and no member beats another.
+pub spec fn ParetoSet.is_valid(self) -> Bool {
+  are_consistent(@criteria) and is_in_key_order(@items, @key_of) and has_no_loser(@criteria, @items)
+}
+
+// This is stricter than the `==` that merge can test, which takes a stored -0.0 for 0.0.
+pub spec fn ParetoSet.has_same_functions(self, other: ParetoSet<Item, K>) -> Bool {
+  identical(@key_of, other.key_of) and identical(@criteria, other.criteria)
+}
+
+// What one criterion says of two items. The definitions go through this, by position, because the
+// prover can't otherwise tell that equal positions give equal answers in a caller's program.
+pub spec fn verdict<Item>(criteria: [Criterion<Item>], at: Int, a: Item, b: Item) -> Comparison {
+  opaque
+
+  if 0 <= at < criteria.size { criteria[at](a, b) } else { :tied }
+}
+
+// The spec's rule: at least as good on every criterion, and better on one.
+pub spec fn beats<Item>(criteria: [Criterion<Item>], a: Item, b: Item) -> Bool {
+  opaque
+
+  (every i in 0..criteria.size { verdict(criteria, i, a, b) != :worse })
+    and any i in 0..criteria.size { verdict(criteria, i, a, b) == :better }
+}
+
+// On each criterion, swapping two items swaps better and worse, and "no worse" is transitive.
+pub spec fn are_consistent<Item>(criteria: [Criterion<Item>]) -> Bool {
+  every i in 0..criteria.size {
+    every a: Item {
+      every b: Item {
+        (verdict(criteria, i, a, b) == :better) == (verdict(criteria, i, b, a) == :worse)
+          and every c: Item {
+            if verdict(criteria, i, a, b) != :worse and verdict(criteria, i, b, c) != :worse {
+              verdict(criteria, i, a, c) != :worse
+            }
+          }
+      }
+    }
+  }
+}
+
+pub spec fn is_unbeaten<Item>(criteria: [Criterion<Item>], item: Item, rivals: [Item]) -> Bool {
+  every rival in rivals { not beats(criteria, rival, item) }
+}
+
+pub spec fn has_no_loser<Item>(criteria: [Criterion<Item>], items: [Item]) -> Bool {
+  every item in items { is_unbeaten(criteria, item, items) }
+}
+
+// Like `has`, but an Item needn't have `==`.
+pub spec fn holds<Item>(items: [Item], wanted: Item) -> Bool {
+  any item in items { identical(item, wanted) }
+}
+
+pub spec fn is_in_key_order<Item, K: Ordered>(items: [Item], key_of: fn(Item) -> K) -> Bool {
+  every j in 0..items.size {
+    every i in 0..j { key_of(items[i]) < key_of(items[j]) }
+  }
+}
+
+proof fn beating_is_transitive<Item>(criteria: [Criterion<Item>], a: Item, b: Item, c: Item) {
+  require are_consistent(criteria)
+  claim if beats(criteria, a, b) and beats(criteria, b, c) { beats(criteria, a, c) }
 }
