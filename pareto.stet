@@ -105,16 +105,89 @@ pub fn ParetoSet.insert(edit self, take item: Item) -> Insertion<Item, K> {
 // Leaves the set as if it had been given the other set's items too. Members of one set never beat
 // each other, so only pairs from different sets are compared, which takes O(n × m) comparisons.
 pub fn ParetoSet.merge(edit self, take other: ParetoSet<Item, K>) fails DifferentFunctions {
+  spec ours = old @items
+  spec theirs = old other.items
+  spec were_valid =
+    (old self).is_valid() and (old other).is_valid() and (old self).has_same_functions(old other)
+
+  claim fails == (old other.key_of != old @key_of or old other.criteria != old @criteria)
+  claim if fails { identical(self, old self) }
+  claim if were_valid { @is_valid() }
+
+  // What's left is exactly what comparing every pair of the two sets' members would leave.
+  claim if succeeds and were_valid and keys_agree(ours, theirs, @key_of) {
+    every x: Item {
+      holds(@items, x)
+        == ((holds(ours, x) or holds(theirs, x))
+          and is_unbeaten(@criteria, x, ours)
+          and is_unbeaten(@criteria, x, theirs))
+    }
+  }
+
   if other.key_of != @key_of or other.criteria != @criteria { fail DifferentFunctions {} }
 
   var newcomers = List<Item>()
-  for item in take other.items {
+  for at, item in take other.items {
+    invariant @has_same_functions(old self)
+    invariant if were_valid { @is_valid() }
+    invariant if were_valid { is_in_key_order(newcomers, @key_of) }
+    invariant every newcomer in newcomers { holds(theirs[..at], newcomer) }
+    invariant if were_valid {
+      every member in @items { holds(ours, member) }
+    }
+
+    invariant if were_valid {
+      every newcomer in newcomers {
+        every member in @items {
+          @key_of(member) != @key_of(newcomer)
+            and not beats(@criteria, member, newcomer)
+            and not beats(@criteria, newcomer, member)
+        }
+      }
+    }
+
+    // A member is only gone if one of their items beats it.
+    invariant if were_valid and keys_agree(ours, theirs, @key_of) {
+      every x in ours { holds(@items, x) == is_unbeaten(@criteria, x, theirs[..at]) }
+    }
+
+    // One of their items is only turned away if it's one of ours, or one of ours beats it.
+    invariant if were_valid and keys_agree(ours, theirs, @key_of) {
+      every x in theirs[..at] {
+        holds(newcomers, x) or holds(ours, x) or not is_unbeaten(@criteria, x, ours)
+      }
+    }
+
     if @get(@key_of(item)) is not none { continue }
     if challenge(edit @items, @criteria, item) is :displaced(_) { newcomers.push(item) }
   }
 
-  @items.append(newcomers)
-  @items.sort_by(@key_of)
+  interleave(edit @items, newcomers, @key_of)
+}
+
+// Joins two lists that are in order of key, and have no key in common.
+fn interleave<Item, K: Ordered>(
+  edit items: List<Item>,
+  take more: List<Item>,
+  key_of: fn(Item) -> K,
+) {
+  claim every x: Item {
+    holds(items, x) == (holds(old items, x) or holds(old more, x))
+  }
+
+  claim if is_in_key_order(old items, key_of)
+      and is_in_key_order(old more, key_of)
+      and (every a in old items {
+        every b in old more { key_of(a) != key_of(b) }
+      }) {
+    is_in_key_order(items, key_of)
+  }
+
+  items.append(more)
+  spec joined = items
+  items.sort_by(key_of)
+  proof permutation_distinct(items, joined, key_of)
+  proof permutation_has_same_items(items, joined)
 }
 
 // Where an item with this key is, or would go, in a list that's in order of key.
@@ -312,6 +385,15 @@ pub spec fn holds<Item>(items: [Item], wanted: Item) -> Bool {
   any item in items { identical(item, wanted) }
 }
 
+// A key that's in both lists stands for the same item in each.
+pub spec fn keys_agree<Item, K: Equal>(xs: [Item], ys: [Item], key_of: fn(Item) -> K) -> Bool {
+  every x in xs {
+    every y in ys {
+      if key_of(x) == key_of(y) { identical(x, y) }
+    }
+  }
+}
+
 pub spec fn is_in_key_order<Item, K: Ordered>(items: [Item], key_of: fn(Item) -> K) -> Bool {
   every j in 0..items.size {
     every i in 0..j { key_of(items[i]) < key_of(items[j]) }
@@ -320,5 +402,7 @@ pub spec fn is_in_key_order<Item, K: Ordered>(items: [Item], key_of: fn(Item) ->
 
 proof fn beating_is_transitive<Item>(criteria: [Criterion<Item>], a: Item, b: Item, c: Item) {
   require are_consistent(criteria)
+
+  about beats(criteria, a, b), beats(criteria, b, c)
   claim if beats(criteria, a, b) and beats(criteria, b, c) { beats(criteria, a, c) }
 }
