@@ -20,3 +20,6 @@
 
 ## Other rules
 - With no criteria, all items tie, so all are kept.
+- A merge compares the sets' functions with `==`, along with the arguments that they store. If both
+  key functions, or both lists of criteria, store a NaN, then `==` can't tell, and they're taken to
+  be the same.

@@ -110,7 +110,9 @@ pub fn ParetoSet.merge(edit self, take other: ParetoSet<Item, K>) fails Differen
   spec were_valid =
     (old self).is_valid() and (old other).is_valid() and (old self).has_same_functions(old other)
 
-  claim fails == (old other.key_of != old @key_of or old other.criteria != old @criteria)
+  claim if (old self).has_same_functions(old other) { succeeds }
+  claim fails
+    == (differ(old other.key_of, old @key_of) or differ(old other.criteria, old @criteria))
   claim if fails { identical(self, old self) }
   claim if were_valid { @is_valid() }
 
@@ -124,7 +126,9 @@ pub fn ParetoSet.merge(edit self, take other: ParetoSet<Item, K>) fails Differen
     }
   }
 
-  if other.key_of != @key_of or other.criteria != @criteria { fail DifferentFunctions {} }
+  if differ(other.key_of, @key_of) or differ(other.criteria, @criteria) {
+    fail DifferentFunctions {}
+  }
 
   var newcomers = List<Item>()
   for at, item in take other.items {
@@ -164,6 +168,9 @@ pub fn ParetoSet.merge(edit self, take other: ParetoSet<Item, K>) fails Differen
 
   interleave(edit @items, newcomers, @key_of)
 }
+
+// A function that stores a NaN isn't even equal to itself, so two of those can't be told apart.
+fn differ<T: Equal>(a: T, b: T) -> Bool { a != b and not (has_nan(a) and has_nan(b)) }
 
 // Joins two lists that are in order of key, and have no key in common.
 fn interleave<Item, K: Ordered>(
@@ -282,22 +289,22 @@ fn remove_beaten<Item: Owned>(
 // with another NaN. If it tied with everything, as `<` would have it, the order would be
 // inconsistent.
 pub fn prefer_lower<Score: Ordered>(a: Score, b: Score) -> Comparison {
-  if is_nan(a) or is_nan(b) { return prefer_number(a, b) }
+  if has_nan(a) or has_nan(b) { return prefer_number(a, b) }
   if a < b { :better } else if b < a { :worse } else { :tied }
 }
 
 // Compares two scores where more is better, such as ratings. A NaN is the worst score here too.
 pub fn prefer_higher<Score: Ordered>(a: Score, b: Score) -> Comparison {
-  if is_nan(a) or is_nan(b) { prefer_number(a, b) } else { prefer_lower(b, a) }
+  if has_nan(a) or has_nan(b) { prefer_number(a, b) } else { prefer_lower(b, a) }
 }
 
-// Compares two scores of which at least one is a NaN.
+// Compares two scores of which at least one has a NaN.
 fn prefer_number<Score: Ordered>(a: Score, b: Score) -> Comparison {
-  if not is_nan(a) { :better } else if not is_nan(b) { :worse } else { :tied }
+  if not has_nan(a) { :better } else if not has_nan(b) { :worse } else { :tied }
 }
 
-// Only a NaN, or a tuple or list that holds one, differs from itself.
-fn is_nan<Score: Ordered>(score: Score) -> Bool { score != score }
+// Only a NaN, or a value that holds one, differs from itself.
+fn has_nan<T: Equal>(value: T) -> Bool { value != value }
 
 // Which of two items beats the other. Neither does if they tie on everything, or if each is better
 // on some criterion.
@@ -335,7 +342,7 @@ pub spec fn ParetoSet.is_valid(self) -> Bool {
   are_consistent(@criteria) and is_in_key_order(@items, @key_of) and has_no_loser(@criteria, @items)
 }
 
-// This is stricter than the `==` that merge can test, which takes a stored -0.0 for 0.0.
+// This is stricter than what merge can test, which takes a stored -0.0 for 0.0.
 pub spec fn ParetoSet.has_same_functions(self, other: ParetoSet<Item, K>) -> Bool {
   identical(@key_of, other.key_of) and identical(@criteria, other.criteria)
 }

@@ -116,3 +116,18 @@ test "items needn't be copyable, and criteria can be made at run time" {
   expect outcome is :added(displaced) and displaced.map(id_of) == [1]
   expect best.items.map(id_of) == [2]
 }
+
+fn itself(id: Int) -> Int { id }
+fn by_cost(a: Int, b: Int, costs: [F64]) -> Comparison { prefer_lower(costs[a], costs[b]) }
+
+test "a criterion that stores a NaN doesn't stop a merge" {
+  var best = ParetoSet.new(itself, [by_cost(_, _, [0.0 / 0.0, 5.0])])
+  var other = copy best
+  _ = best.insert(0)
+  _ = other.insert(1)
+  best.merge(other)
+  expect best.items == [1]
+
+  mismatched = ParetoSet.new(itself, [by_cost(_, _, [1.0, 5.0])])
+  expect best.merge(mismatched) fails DifferentFunctions {}
+}
