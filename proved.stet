@@ -1,6 +1,6 @@
 // The laws that span several calls. Each is proved of the real calls, for any key function and any
 // consistent criteria, with Ints standing for the items and their keys. Users can't import this.
-import ./pareto { Criterion, ParetoSet, are_consistent, beats, holds, is_unbeaten, keys_agree }
+import ./pareto { Criterion, ParetoSet, holds, is_unbeaten, keys_agree }
 
 pub type Best = ParetoSet<Int, Int>
 
@@ -47,6 +47,64 @@ pub fn order_is_ignored(empty: Best, xs: [Int], ys: [Int]) -> Bool {
   a.items == b.items
 }
 
+// Merging two searches gives what one search of all their items would.
+pub fn merge_equals_one_search(empty: Best, xs: [Int], ys: [Int], all: [Int]) -> Bool {
+  proved require empty.is_valid() and empty.items.is_empty() and keys_agree(all, all, empty.key_of)
+  proved require every x: Int { holds(all, x) == (holds(xs, x) or holds(ys, x)) }
+  claim succeeds and result
+
+  (apart, together) = (merged(search(empty, xs), search(empty, ys)), search(empty, all))
+  proof same_best(apart, together, all)
+  apart.items == together.items
+}
+
+pub fn merge_is_commutative(a: Best, b: Best) -> Bool {
+  proved require can_merge(a, b)
+  claim succeeds and result
+
+  (left, right) = (merged(a, b), merged(b, a))
+  proof same_best(left, right, a.items + b.items)
+  left.items == right.items
+}
+
+pub fn merge_is_associative(a: Best, b: Best, c: Best) -> Bool {
+  proved require can_merge(a, b) and can_merge(b, c) and can_merge(a, c)
+  claim succeeds and result
+
+  (left, right) = (merged(merged(a, b), c), merged(a, merged(b, c)))
+  proof same_best(left, right, a.items + b.items + c.items)
+  left.items == right.items
+}
+
+pub fn merge_is_idempotent(a: Best) -> Bool {
+  proved require a.is_valid()
+  claim succeeds and result
+
+  twice = merged(a, a)
+  proof same_best(twice, a, a.items)
+  twice.items == a.items
+}
+
+fn merged(a: Best, b: Best) -> Best {
+  proved require can_merge(a, b)
+  claim succeeds and result.is_valid() and result.has_same_functions(a)
+  claim succeeds
+    and every member in result.items { holds(a.items, member) or holds(b.items, member) }
+  claim succeeds and covers(result, a.items) and covers(result, b.items)
+
+  var both = copy a
+  both.merge(b)
+  both
+}
+
+// What the spec asks of the user: consistent criteria, the same functions, and unique keys.
+pub spec fn can_merge(a: Best, b: Best) -> Bool {
+  a.is_valid()
+    and b.is_valid()
+    and a.has_same_functions(b)
+    and keys_agree(a.items, b.items, a.key_of)
+}
+
 // Each item is a member, or is beaten by one.
 pub spec fn covers(set: Best, items: [Int]) -> Bool {
   every x in items {
@@ -62,4 +120,16 @@ proof fn same_members(a: Best, b: Best) {
   claim identical(a, b)
 
   same_members_sorted(a.items, b.items, (x, y) => a.key_of(x) < a.key_of(y))
+}
+
+// Only one valid set is drawn from some items and covers them all.
+proof fn same_best(a: Best, b: Best, items: [Int]) {
+  require a.is_valid(), b.is_valid(), a.has_same_functions(b)
+  require every member in a.items { holds(items, member) }
+  require every member in b.items { holds(items, member) }
+  require covers(a, items), covers(b, items)
+
+  claim identical(a, b)
+
+  same_members(a, b)
 }
