@@ -1,6 +1,8 @@
 // The laws that span several calls. Each is proved of the real calls, for any key function and any
 // consistent criteria, with Ints standing for the items and their keys. Users can't import this.
-import ./pareto { Criterion, ParetoSet, holds, is_unbeaten, keys_agree }
+import ./pareto {
+  Comparison, ParetoSet, holds, is_unbeaten, keys_agree, prefer_higher, prefer_lower,
+}
 
 pub type Best = ParetoSet<Int, Int>
 
@@ -83,6 +85,21 @@ pub fn merge_is_idempotent(a: Best) -> Bool {
   twice = merged(a, a)
   proof same_best(twice, a, a.items)
   twice.items == a.items
+}
+
+// The ready-made comparisons go the right way, and are consistent even if a score is a NaN.
+pub proof fn preferences_are_right(a: Int, b: Int) {
+  claim prefer_lower(a, b) == if a < b { :better } else if a == b { :tied } else { :worse }
+  claim prefer_higher(a, b) == if a > b { :better } else if a == b { :tied } else { :worse }
+}
+
+pub proof fn preferences_are_consistent(a: F64, b: F64, c: F64) {
+  claim is_consistent_on(a, b, c, prefer_lower) and is_consistent_on(a, b, c, prefer_higher)
+}
+
+spec fn is_consistent_on(a: F64, b: F64, c: F64, compare: fn(F64, F64) -> Comparison) -> Bool {
+  (compare(a, b) == :better) == (compare(b, a) == :worse)
+    and (compare(a, b) == :worse or compare(b, c) == :worse or compare(a, c) != :worse)
 }
 
 fn merged(a: Best, b: Best) -> Best {
