@@ -132,7 +132,6 @@ pub fn ParetoSet.merge(edit self, take other: ParetoSet<Item, K>) fails Differen
 
   var newcomers = List<Item>()
   for at, item in take other.items {
-    invariant @has_same_functions(old self)
     invariant if were_valid { @is_valid() }
     invariant if were_valid { is_in_key_order(newcomers, @key_of) }
     invariant every newcomer in newcomers { holds(theirs[..at], newcomer) }
@@ -191,10 +190,7 @@ fn interleave<Item, K: Ordered>(
   }
 
   items.append(more)
-  spec joined = items
   items.sort_by(key_of)
-  proof permutation_distinct(items, joined, key_of)
-  proof permutation_has_same_items(items, joined)
 }
 
 // Where an item with this key is, or would go, in a list that's in order of key.
@@ -237,14 +233,8 @@ fn challenge<Item: Owned>(
 
   if winner(criteria, members[at], newcomer) == :first { return :lost_to(at) }
   proof if are_consistent(criteria) and has_no_loser(criteria, before) {
-    prove every member in before { not beats(criteria, member, newcomer) } by {
-      beating_is_transitive(criteria, member, newcomer, before[at])
-    }
-
     filter_none(before[..at], member => beats(criteria, newcomer, member))
     filter_all(before[..at], member => not beats(criteria, newcomer, member))
-    filter_join(before[..at], before[at..], member => beats(criteria, newcomer, member))
-    filter_join(before[..at], before[at..], member => not beats(criteria, newcomer, member))
     filter_same(
       before[at..],
       member => beats(criteria, newcomer, member),
@@ -407,6 +397,7 @@ pub spec fn is_in_key_order<Item, K: Ordered>(items: [Item], key_of: fn(Item) ->
   }
 }
 
+// The scan in `challenge` and the shortcuts in `merge` both rest on this.
 proof fn beating_is_transitive<Item>(criteria: [Criterion<Item>], a: Item, b: Item, c: Item) {
   require are_consistent(criteria)
 

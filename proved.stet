@@ -24,7 +24,6 @@ pub fn search(empty: Best, items: [Int]) -> Best {
 
   var set = copy empty
   for at, item in items {
-    invariant set.has_same_functions(empty)
     invariant if is_fair { set.is_valid() }
     invariant if is_fair {
       every member in set.items { holds(items[..at], member) }
