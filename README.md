@@ -1,2 +1,86 @@
 # pareto
-Keeps the items that no other item beats across your criteria. SPEC.md describes it.
+A Stet package that keeps the best trade-offs among items with several goals, such as a journey's
+fare and duration. One item *beats* another if it's at least as good on every criterion and better
+on one. A `ParetoSet` holds exactly the items that nothing it was given beats, whatever order they
+came in.
+
+Add it to your project with `stet add PATH/TO/THIS/FOLDER local/pareto`, and then:
+
+```stet
+import local/pareto { Comparison, ParetoSet, prefer_lower }
+
+data Journey { name: Text, fare: Int, minutes: Int }
+
+fn name_of(journey: Journey) -> Text { journey.name }
+fn by_fare(a: Journey, b: Journey) -> Comparison { prefer_lower(a.fare, b.fare) }
+fn by_duration(a: Journey, b: Journey) -> Comparison { prefer_lower(a.minutes, b.minutes) }
+
+test "the best journeys are kept" {
+  coach = Journey { name: "coach", fare: 25, minutes: 240 }
+  train = Journey { name: "train", fare: 25, minutes: 120 }
+  plane = Journey { name: "plane", fare: 120, minutes: 60 }
+
+  var best = ParetoSet.new(name_of, [by_fare, by_duration])
+  expect best.insert(coach) == :added([])
+  expect best.insert(train) == :added([coach])  // The train displaces the coach.
+  expect best.insert(coach) == :beaten_by("train")
+  expect best.insert(train) == :repeated
+
+  var flights = ParetoSet.new(name_of, [by_fare, by_duration])
+  _ = flights.insert(plane)
+  best.merge(flights)
+  expect best.items == [plane, train]
+}
+```
+
+demo/main.stet is a whole program to start from. Run it with `stet run demo/main.stet`.
+
+## Calls
+| Call | What it does |
+|-|-|
+| `ParetoSet.new(key_of, criteria)` | Makes an empty set, which uses these functions in every later call. |
+| `set.insert(item)` | Returns `:added(displaced)` with the members that it removed, `:beaten_by(key)` with the key of a member that beats it, or `:repeated` if its key is a member's. |
+| `set.merge(other)` | Leaves the set as if it had been given the other's items too. It fails with `DifferentFunctions`, and changes nothing, if the key functions or the lists of criteria differ. |
+| `set.items` | The members, in order of key. It's read-only. |
+| `set.get(key)` | Returns the member with that key, or none. |
+| `prefer_lower(a, b)`, `prefer_higher(a, b)` | Compare two scores of any ordered type, for use in a criterion. A NaN is the worst score in both. |
+
+## What you bring
+- **An item type** that owns its data. It needn't be comparable or copyable.
+- **A key** for each item, such as an Int, a Text or a tuple. Different items need different keys.
+  Items that tie on every criterion are all kept, and only their keys tell them apart.
+- **A comparison for each criterion,** which says whether its first item is `:better`, `:tied` or
+  `:worse`. It has to be consistent: swapping the items swaps better and worse, and if a is no worse
+  than b, and b no worse than c, then a is no worse than c. "Tied if within 5%" isn't consistent, so
+  round the scores instead.
+
+The functions are named ones, and may store arguments, as in `by_score(_, _, which)`. The set doesn't
+check that keys are unique or that comparisons are consistent. If they aren't, what it holds may
+depend on the order of the items.
+
+## Speed
+An insertion may scan all n members, and a merge may compare each member of one set with each of the
+other. `get` is a binary search. In the worst case, where two criteria conflict so that every item
+is kept, inserting 20,000 items took 1 s, and merging two such sets under 2 s. With 100,000 items,
+those took 24 s and 48 s. test/large.stet measures this.
+
+## What's proved
+Given unique keys, consistent comparisons and the same functions for sets that are merged:
+- After any insertions, the set holds exactly the items that comparing every pair would leave, each
+  once and in order of key. So ties are all kept, and the order and any repeats make no difference.
+- A beaten or repeated item changes nothing.
+- An insertion hands back exactly the members that the newcomer beats, or names a member that beats
+  it, or says that it's repeated exactly when it's a member.
+- Merging succeeds, and is associative, commutative and idempotent. Merging two searches gives what
+  one search of all their items would.
+- `get` finds the member with a key, if there is one.
+
+These hold for any key function and any number of criteria, with Ints standing for the items and
+keys, and for calls that return. The laws that span several calls are in proved.stet.
+
+`prefer_lower` and `prefer_higher` are proved to go the right way for Ints, and to be consistent for
+F64s, including NaNs.
+
+Only tested: that a NaN is the worst score, scores of other types, and that sets with different
+functions are refused. The tests also compare insertions and merges with a plain version that
+compares every pair.
