@@ -5,6 +5,9 @@
 
 pub module
 
+// This doesn't cover the functions that a user brings.
+must not panic
+
 // How one item fares against another on a single criterion.
 pub type Comparison = better | tied | worse
 
@@ -49,6 +52,7 @@ pub fn ParetoSet.new(
 
 // Returns the member that has this key, in O(log n) time.
 pub fn ParetoSet.get(self, key: K) -> read Item? {
+  claim terminates
   claim if result is some(found) { holds(@items, found) and @key_of(found) == key }
   claim if @is_valid() and result is none {
     every member in @items { @key_of(member) != key }
@@ -65,6 +69,7 @@ pub fn ParetoSet.insert(edit self, take item: Item) -> Insertion<Item, K> {
   spec before = old @items
   spec was_valid = (old self).is_valid()
 
+  claim terminates
   claim if was_valid { @is_valid() }
   claim if was_valid {
     (result is :repeated) == any member in before { @key_of(member) == @key_of(newcomer) }
@@ -110,6 +115,7 @@ pub fn ParetoSet.merge(edit self, take other: ParetoSet<Item, K>) fails Differen
   spec were_valid =
     (old self).is_valid() and (old other).is_valid() and (old self).has_same_functions(old other)
 
+  claim terminates
   claim if (old self).has_same_functions(old other) { succeeds }
   claim fails
     == (differ(old other.key_of, old @key_of) or differ(old other.criteria, old @criteria))
@@ -213,7 +219,10 @@ fn challenge<Item: Owned>(
 ) -> Outcome<Item> {
   spec before = old members
 
-  claim if result is :lost_to(at) { at < members.size and identical(members, before) }
+  // This stands alone so that it's short enough to remove insert's guard in a user's build.
+  claim if result is :lost_to(at) { at < members.size }
+
+  claim if result is :lost_to(_) { identical(members, before) }
   claim if are_consistent(criteria) and result is :lost_to(at) {
     beats(criteria, members[at], newcomer)
   }

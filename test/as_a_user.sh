@@ -1,0 +1,46 @@
+#!/bin/sh
+# Adds the package to a new project, and checks what only shows from there.
+set -eu
+
+package=$PWD
+project=$(mktemp -d)
+trap 'rm -rf "$project"' EXIT
+cd "$project"
+
+fail() {
+  cat log
+  echo "failed: $1"
+  exit 1
+}
+
+stet new . tool empty > log 2>&1 || fail "a project can be made"
+stet add "$package" local/pareto > log 2>&1 || fail "the package can be added"
+if grep -q unproved log; then fail "a user isn't warned of anything unproved"; fi
+
+{
+  echo 'must not panic'
+  echo
+  sed 's|^import pareto|import local/pareto|' "$package/demo/main.stet"
+} > src/main.stet
+stet prove > log 2>&1 || fail "a program that mustn't panic can use the package"
+
+sed -n '/^```stet$/,/^```$/p' "$package/README.md" | grep -v '^```' > src/readme.tests
+stet test src/readme.tests > log 2>&1 || fail "the README's example passes"
+grep -qw '1 test' log || fail "the README's example is run"
+
+# Every proof takes it that only the set's own calls change it.
+for misuse in 'set.items.push(1)' 'set.criteria.clear()' 'set.key_of = itself'; do
+  cat > src/main.stet << END
+import local/pareto { ParetoSet }
+
+fn itself(id: Int) -> Int { id }
+
+fn main() {
+  var set = ParetoSet.new(itself, [])
+  $misuse
+  _ = set.insert(2)
+}
+END
+  if stet check src/main.stet > log 2>&1; then fail "$misuse is refused"; fi
+  grep -q readonly log || fail "$misuse is refused because the field is read-only"
+done
