@@ -23,6 +23,20 @@ test "a NaN is the worst score in both directions" {
   expect prefer_lower((0.0, nan), (number, 1.0)) == :worse
 }
 
+test "scores with several parts are compared by their first difference" {
+  scores = [(-1.0, 9.0), (0.0, -1.0), (0.0, 2.0), (F64.infinity(), 0.0)]
+  spoiled = each((0.0 / 0.0, 0.0), (-1.0, 0.0 / 0.0))
+  for at, low in scores {
+    for high in scores[at + 1..] {
+      expect prefer_lower(low, high) == :better and prefer_lower(high, low) == :worse
+      expect prefer_higher(low, high) == :worse and prefer_higher(high, low) == :better
+    }
+
+    expect prefer_lower(low, spoiled) == :better and prefer_lower(spoiled, low) == :worse
+    expect prefer_higher(low, spoiled) == :better and prefer_higher(spoiled, low) == :worse
+  }
+}
+
 test "an item wins if it's better on one criterion and worse on none" {
   criteria: List<Criterion<Journey>> = [by_fare, by_duration]
   train = journey("train", 40, 120)

@@ -86,17 +86,57 @@ pub fn merge_is_idempotent(a: Best) -> Bool {
   twice.items == a.items
 }
 
-// The ready-made comparisons go the right way, and are consistent even if a score is a NaN.
+// The ready-made comparisons go the right way, for each of the usual types of score.
 pub proof fn preferences_are_right(a: Int, b: Int) {
   claim prefer_lower(a, b) == if a < b { :better } else if a == b { :tied } else { :worse }
   claim prefer_higher(a, b) == if a > b { :better } else if a == b { :tied } else { :worse }
 }
 
+pub proof fn preferences_are_right_for_text(a: Text, b: Text) {
+  claim prefer_lower(a, b) == if a < b { :better } else if a == b { :tied } else { :worse }
+  claim prefer_higher(a, b) == if a > b { :better } else if a == b { :tied } else { :worse }
+}
+
+pub proof fn preferences_are_right_for_f64(a: F64, b: F64) {
+  claim prefer_lower(a, b) == float_verdict(a < b, a > b, a.is_nan(), b.is_nan())
+  claim prefer_higher(a, b) == float_verdict(a > b, a < b, a.is_nan(), b.is_nan())
+}
+
+pub proof fn preferences_are_right_for_f32(a: F32, b: F32) {
+  claim prefer_lower(a, b) == float_verdict(a < b, a > b, a.is_nan(), b.is_nan())
+  claim prefer_higher(a, b) == float_verdict(a > b, a < b, a.is_nan(), b.is_nan())
+}
+
+// A NaN loses to any number, even an infinite one, and ties with another NaN.
+spec fn float_verdict(a_leads: Bool, b_leads: Bool, a_is_nan: Bool, b_is_nan: Bool) -> Comparison {
+  if a_leads or (b_is_nan and not a_is_nan) { return :better }
+  if b_leads or (a_is_nan and not b_is_nan) { return :worse }
+  :tied
+}
+
+// They're consistent too, as the set needs, even if a score is a NaN.
 pub proof fn preferences_are_consistent(a: F64, b: F64, c: F64) {
   claim is_consistent_on(a, b, c, prefer_lower) and is_consistent_on(a, b, c, prefer_higher)
 }
 
-spec fn is_consistent_on(a: F64, b: F64, c: F64, compare: fn(F64, F64) -> Comparison) -> Bool {
+pub proof fn preferences_are_consistent_for_f32(a: F32, b: F32, c: F32) {
+  claim is_consistent_on(a, b, c, prefer_lower) and is_consistent_on(a, b, c, prefer_higher)
+}
+
+pub proof fn preferences_are_consistent_for_int(a: Int, b: Int, c: Int) {
+  claim is_consistent_on(a, b, c, prefer_lower) and is_consistent_on(a, b, c, prefer_higher)
+}
+
+pub proof fn preferences_are_consistent_for_text(a: Text, b: Text, c: Text) {
+  claim is_consistent_on(a, b, c, prefer_lower) and is_consistent_on(a, b, c, prefer_higher)
+}
+
+spec fn is_consistent_on<Score>(
+  a: Score,
+  b: Score,
+  c: Score,
+  compare: fn(Score, Score) -> Comparison,
+) -> Bool {
   (compare(a, b) == :better) == (compare(b, a) == :worse)
     and (compare(a, b) == :worse or compare(b, c) == :worse or compare(a, c) != :worse)
 }
