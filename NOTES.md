@@ -20,6 +20,5 @@
 
 ## Other rules
 - With no criteria, all items tie, so all are kept.
-- A merge compares the sets' functions with `==`, along with the arguments that they store. If both
-  key functions, or both lists of criteria, store a NaN, then `==` can't tell, and they're taken to
-  be the same.
+- A merge compares the sets' functions one by one with `==`, along with the arguments that they
+  store. If two functions both store a NaN, then `==` can't tell, and only their names are compared.

@@ -117,8 +117,7 @@ pub fn ParetoSet.merge(edit self, take other: ParetoSet<Item, K>) fails Differen
 
   claim terminates
   claim if (old self).has_same_functions(old other) { succeeds }
-  claim fails
-    == (differ(old other.key_of, old @key_of) or differ(old other.criteria, old @criteria))
+  claim succeeds == (old self).looks_like(old other)
   claim if fails { identical(self, old self) }
   claim if were_valid { @is_valid() }
 
@@ -132,9 +131,7 @@ pub fn ParetoSet.merge(edit self, take other: ParetoSet<Item, K>) fails Differen
     }
   }
 
-  if differ(other.key_of, @key_of) or differ(other.criteria, @criteria) {
-    fail DifferentFunctions {}
-  }
+  if not @matches(other) { fail DifferentFunctions {} }
 
   var newcomers = List<Item>()
   for at, item in take other.items {
@@ -174,8 +171,30 @@ pub fn ParetoSet.merge(edit self, take other: ParetoSet<Item, K>) fails Differen
   interleave(edit @items, newcomers, @key_of)
 }
 
-// A function that stores a NaN isn't even equal to itself, so two of those can't be told apart.
-fn differ<T: Equal>(a: T, b: T) -> Bool { a != b and not (has_nan(a) and has_nan(b)) }
+// Compares the functions one by one, since a NaN in any of them would make whole lists unequal.
+fn ParetoSet.matches(self, other: ParetoSet<Item, K>) -> Bool {
+  claim result == @looks_like(other)
+  claim if @has_same_functions(other) { result }
+
+  if differ(@key_of, other.key_of) or @criteria.size != other.criteria.size { return false }
+  for at, criterion in @criteria {
+    invariant every i in 0..at { look_alike_at(@criteria, other.criteria, i) }
+
+    prove look_alike_at(@criteria, other.criteria, at) == look_alike(criterion, other.criteria[at])
+    prove look_alike_at(@criteria, @criteria, at)
+    if differ(criterion, other.criteria[at]) { return false }
+  }
+
+  true
+}
+
+// A function that stores a NaN isn't even equal to itself, so two of those are compared by name.
+fn differ<F: Equal + Shown>(a: F, b: F) -> Bool {
+  claim result == not look_alike(a, b)
+
+  if a == b { return false }
+  not has_nan(a) or not has_nan(b) or "{a}" != "{b}"
+}
 
 // Joins two lists that are in order of key, and have no key in common.
 fn interleave<Item, K: Ordered>(
@@ -344,6 +363,25 @@ pub spec fn ParetoSet.is_valid(self) -> Bool {
 // This is stricter than what merge can test, which takes a stored -0.0 for 0.0.
 pub spec fn ParetoSet.has_same_functions(self, other: ParetoSet<Item, K>) -> Bool {
   identical(@key_of, other.key_of) and identical(@criteria, other.criteria)
+}
+
+// The sets have equally many criteria, and each function looks like its counterpart.
+pub spec fn ParetoSet.looks_like(self, other: ParetoSet<Item, K>) -> Bool {
+  look_alike(@key_of, other.key_of)
+    and @criteria.size == other.criteria.size
+    and every i in 0..@criteria.size { look_alike_at(@criteria, other.criteria, i) }
+}
+
+// Two functions are equal, or else both store a NaN and they have the same name.
+pub spec fn look_alike<F: Equal + Shown>(a: F, b: F) -> Bool {
+  a == b or (a != a and b != b and "{a}" == "{b}")
+}
+
+// This goes by position for the same reason as `verdict`.
+pub spec fn look_alike_at<Item>(xs: [Criterion<Item>], ys: [Criterion<Item>], at: Int) -> Bool {
+  opaque
+
+  0 <= at < xs.size and at < ys.size and look_alike(xs[at], ys[at])
 }
 
 // What one criterion says of two items. The definitions go through this, by position, because the
