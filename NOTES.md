@@ -21,4 +21,6 @@
 ## Other rules
 - With no criteria, all items tie, so all are kept.
 - A merge compares the sets' functions one by one with `==`, along with the arguments that they
-  store. If two functions both store a NaN, then `==` can't tell, and only their names are compared.
+  store. If two functions both store a NaN, then `==` can't tell. They must then have the same name,
+  and give the same answers about the members of both sets. So a merge may call the other set's
+  functions on this set's members.

@@ -113,12 +113,18 @@ pub fn ParetoSet.merge(edit self, take other: ParetoSet<Item, K>) fails Differen
   spec ours = old @items
   spec theirs = old other.items
   spec were_valid =
-    (old self).is_valid() and (old other).is_valid() and (old self).has_same_functions(old other)
+    (old self).is_valid() and (old other).is_valid() and (old self).can_trust_equality(old other)
 
   claim terminates
   claim if (old self).has_same_functions(old other) { succeeds }
-  claim succeeds == (old self).looks_like(old other)
+  claim if succeeds { (old self).looks_like(old other) }
+  claim if were_valid {
+    succeeds == ((old self).looks_like(old other) and (old self).acts_like(old other))
+  }
+
   claim if fails { identical(self, old self) }
+
+  // Even if the other set's functions differ, no member is left beaten or out of order.
   claim if were_valid { @is_valid() }
 
   // What's left is exactly what comparing every pair of the two sets' members would leave.
@@ -131,7 +137,8 @@ pub fn ParetoSet.merge(edit self, take other: ParetoSet<Item, K>) fails Differen
     }
   }
 
-  if not @matches(other) { fail DifferentFunctions {} }
+  if not @matches(other) or not @agrees_with(other) { fail DifferentFunctions {} }
+  proof if were_valid { fits_our_functions(self, other) }
 
   var newcomers = List<Item>()
   for at, item in take other.items {
@@ -173,6 +180,7 @@ pub fn ParetoSet.merge(edit self, take other: ParetoSet<Item, K>) fails Differen
 
 // Compares the functions one by one, since a NaN in any of them would make whole lists unequal.
 fn ParetoSet.matches(self, other: ParetoSet<Item, K>) -> Bool {
+  claim if result { @criteria.size == other.criteria.size }
   claim result == @looks_like(other)
   claim if @has_same_functions(other) { result }
 
@@ -194,6 +202,99 @@ fn differ<F: Equal + Shown>(a: F, b: F) -> Bool {
 
   if a == b { return false }
   not has_nan(a) or not has_nan(b) or "{a}" != "{b}"
+}
+
+// Two functions that store a NaN may match by name and still store different arguments, so they're
+// tried on both sets' members.
+fn ParetoSet.agrees_with(self, other: ParetoSet<Item, K>) -> Bool {
+  require @criteria.size == other.criteria.size
+
+  claim if @acts_like(other) { result }
+  claim if result
+      and @is_valid()
+      and other.is_valid()
+      and @looks_like(other)
+      and @can_trust_equality(other) {
+    @acts_like(other)
+  }
+
+  if @key_of != other.key_of {
+    if @items.any(item => @key_of(item) != other.key_of(item)) { return false }
+    if other.items.any(item => @key_of(item) != other.key_of(item)) { return false }
+  }
+
+  for at, criterion in @criteria {
+    if criterion != other.criteria[at] and not @ranks_like(other, at) { return false }
+  }
+
+  true
+}
+
+// Whether the two criteria at this position put both sets' members in the same order. Once those
+// are sorted, it's enough to ask about neighbors, so this takes O(n log n) comparisons.
+fn ParetoSet.ranks_like(self, other: ParetoSet<Item, K>, at: Size) -> Bool {
+  require at < @criteria.size, at < other.criteria.size
+  spec both = @items + other.items
+  spec are_fair = are_consistent(@criteria) and are_consistent(other.criteria)
+
+  claim if rank_alike(@criteria, other.criteria, at, both) { result }
+  claim if result and are_fair { rank_alike(@criteria, other.criteria, at, both) }
+
+  var members = List<read Item>()
+  for item in @items { members.push(item) }
+  for item in other.items { members.push(item) }
+  prove members.size == both.size and every i in 0..both.size { identical(members[i], both[i]) }
+  prove if are_fair {
+    is_strict_weak_order(members, (a, b) => verdict(@criteria, at, a, b) == :better)
+  }
+
+  prove if are_fair {
+    is_strict_weak_order(members, (a, b) => ask(@criteria, at, a, b) == :better)
+  }
+
+  members.sort_with((a, b) => ask(@criteria, at, a, b) == :better)
+  prove if are_fair {
+    members.sorted((a, b) => ask(@criteria, at, a, b) == :better)
+  }
+
+  prove if are_fair {
+    every j in 0..members.size {
+      every i in 0..j { verdict(@criteria, at, members[j], members[i]) != :better }
+    }
+  }
+
+  prove every x in both {
+    any member in members { identical(member, x) }
+  }
+
+  prove if are_fair {
+    every j in 0..members.size {
+      every i in 0..j { verdict(@criteria, at, members[i], members[j]) != :worse }
+    }
+  }
+
+  for i in 1..members.size {
+    invariant if are_fair {
+      every k in 0..min(i, members.size) {
+        every j in 0..k {
+          verdict(@criteria, at, members[j], members[k])
+            == verdict(other.criteria, at, members[j], members[k])
+        }
+      }
+    }
+
+    (a, b) = (members[i - 1], members[i])
+    if ask(@criteria, at, a, b) != ask(other.criteria, at, a, b) { return false }
+  }
+
+  true
+}
+
+fn ask<Item>(criteria: [Criterion<Item>], at: Size, a: Item, b: Item) -> Comparison {
+  require at < criteria.size
+  claim result == verdict(criteria, at, a, b)
+
+  criteria[at](a, b)
 }
 
 // Joins two lists that are in order of key, and have no key in common.
@@ -384,6 +485,44 @@ pub spec fn look_alike_at<Item>(xs: [Criterion<Item>], ys: [Criterion<Item>], at
   0 <= at < xs.size and at < ys.size and look_alike(xs[at], ys[at])
 }
 
+// The sets' functions give the same answers about all the members of both.
+pub spec fn ParetoSet.acts_like(self, other: ParetoSet<Item, K>) -> Bool {
+  both = @items + other.items
+  (every item in both { @key_of(item) == other.key_of(item) })
+    and every i in 0..@criteria.size { rank_alike(@criteria, other.criteria, i, both) }
+}
+
+pub spec fn rank_alike<Item>(
+  xs: [Criterion<Item>],
+  ys: [Criterion<Item>],
+  at: Int,
+  items: [Item],
+) -> Bool {
+  every a in items {
+    every b in items { verdict(xs, at, a, b) == verdict(ys, at, a, b) }
+  }
+}
+
+// Where `==` calls two of the sets' functions equal, they give the same answers. That's only false
+// of a function that tells equal arguments apart, such as 0.0 and -0.0.
+pub spec fn ParetoSet.can_trust_equality(self, other: ParetoSet<Item, K>) -> Bool {
+  both = @items + other.items
+  (if @key_of == other.key_of {
+    every item in both { @key_of(item) == other.key_of(item) }
+  })
+    and every i in 0..@criteria.size {
+      if are_equal_at(@criteria, other.criteria, i) {
+        rank_alike(@criteria, other.criteria, i, both)
+      }
+    }
+}
+
+pub spec fn are_equal_at<Item>(xs: [Criterion<Item>], ys: [Criterion<Item>], at: Int) -> Bool {
+  opaque
+
+  0 <= at < xs.size and at < ys.size and xs[at] == ys[at]
+}
+
 // What one criterion says of two items. The definitions go through this, by position, because the
 // prover can't otherwise tell that equal positions give equal answers in a caller's program.
 pub spec fn verdict<Item>(criteria: [Criterion<Item>], at: Int, a: Item, b: Item) -> Comparison {
@@ -450,4 +589,14 @@ proof fn beating_is_transitive<Item>(criteria: [Criterion<Item>], a: Item, b: It
 
   about beats(criteria, a, b), beats(criteria, b, c)
   claim if beats(criteria, a, b) and beats(criteria, b, c) { beats(criteria, a, c) }
+}
+
+// A set whose functions act like ours is as good as one that was built with ours.
+proof fn fits_our_functions<Item: Owned, K: Key + Ordered + Owned>(
+  ours: ParetoSet<Item, K>,
+  theirs: ParetoSet<Item, K>,
+) {
+  require theirs.is_valid(), ours.criteria.size == theirs.criteria.size, ours.acts_like(theirs)
+
+  claim is_in_key_order(theirs.items, ours.key_of) and has_no_loser(ours.criteria, theirs.items)
 }

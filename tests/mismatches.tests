@@ -58,3 +58,73 @@ test "a key function that stores a NaN doesn't stop a merge" {
   set.merge(filled(ParetoSet.new(rank(_, costs), []), [0, 1]))
   expect set.items == [0, 1, 2]
 }
+
+fn toward(a: Int, b: Int, scores: [F64], is_high: Bool) -> Comparison {
+  if is_high { higher(a, b, scores) } else { lower(a, b, scores) }
+}
+
+test "a NaN doesn't hide a difference in a criterion's other arguments" {
+  cheapest = ParetoSet.new(itself, [toward(_, _, costs, false), toward(_, _, costs, false)])
+  extremes = ParetoSet.new(itself, [toward(_, _, costs, false), toward(_, _, costs, true)])
+  check_refused_both_ways(cheapest, filled(extremes, [1, 2]))
+  check_refused_both_ways(filled(cheapest, [1]), filled(extremes, [2]))
+}
+
+test "a NaN doesn't hide a difference in a key function's arguments" {
+  check_refused_both_ways(
+    ParetoSet.new(rank(_, costs), []),
+    filled(ParetoSet.new(rank(_, [nan, 6.0, 5.0]), []), [1]),
+  )
+}
+
+type Id = Int where 0 <= it <= 4
+type Level = Int where 0 <= it <= 2
+
+// Item 0 has a NaN for its score, and the others have these.
+fn table_of(levels: [Level; 4]) -> List<F64> { [nan] + levels.map(level => F64(level)) }
+
+// The second criterion favors high ids, so that a set often has several members.
+fn by_id(a: Int, b: Int) -> Comparison { prefer_higher(a, b) }
+
+fn search(levels: [Level; 4], ids: [Id]) -> ParetoSet<Int, Int> {
+  filled(ParetoSet.new(itself, [lower(_, _, table_of(levels)), by_id]), ids.map(id => Int(id)))
+}
+
+test "sets merge exactly when their tables rank all their members alike" (
+  ours: [Level; 4],
+  changed: Id,
+  level: Level,
+  our_ids: List<Id>,
+  their_ids: List<Id>,
+) {
+  var theirs = ours
+  if changed > 0 { theirs[changed - 1] = level }
+  var set = search(ours, our_ids)
+  other = search(theirs, their_ids)
+  members = set.items + other.items
+  (our_table, their_table) = (table_of(ours), table_of(theirs))
+
+  if members.all(a => members.all(b => lower(a, b, our_table) == lower(a, b, their_table))) {
+    expected = filled(set, other.items)
+    set.merge(other)
+    expect set.items == expected.items
+  } else {
+    check_refused_both_ways(set, other)
+  }
+}
+
+test "one swap in a long table is found, wherever it is" {
+  scores = [nan] + List.filled_by(60, id => F64(id))
+  evens = List.filled_by(30, at => 2 * at + 2)
+  odds = List.filled_by(30, at => 2 * at + 1)
+  var set = filled(ParetoSet.new(itself, [lower(_, _, scores), by_id]), evens)
+
+  for at in 1..60 {
+    var swapped = copy scores
+    swapped.swap(at, at + 1)
+    check_refused_both_ways(set, filled(ParetoSet.new(itself, [lower(_, _, swapped), by_id]), odds))
+  }
+
+  set.merge(filled(ParetoSet.new(itself, [lower(_, _, scores), by_id]), odds))
+  expect set.items == (evens + odds).sorted()
+}
