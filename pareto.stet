@@ -8,6 +8,8 @@ pub module
 // This doesn't cover the functions that a user brings.
 must not panic
 
+part matching
+
 // How one item fares against another on a single criterion.
 pub type Comparison = better | tied | worse
 
@@ -178,125 +180,6 @@ pub fn ParetoSet.merge(edit self, take other: ParetoSet<Item, K>) fails Differen
   interleave(edit @items, newcomers, @key_of)
 }
 
-// Compares the functions one by one, since a NaN in any of them would make whole lists unequal.
-fn ParetoSet.matches(self, other: ParetoSet<Item, K>) -> Bool {
-  claim if result { @criteria.size == other.criteria.size }
-  claim result == @looks_like(other)
-  claim if @has_same_functions(other) { result }
-
-  if differ(@key_of, other.key_of) or @criteria.size != other.criteria.size { return false }
-  for at, criterion in @criteria {
-    invariant every i in 0..at { look_alike_at(@criteria, other.criteria, i) }
-
-    prove look_alike_at(@criteria, other.criteria, at) == look_alike(criterion, other.criteria[at])
-    prove look_alike_at(@criteria, @criteria, at)
-    if differ(criterion, other.criteria[at]) { return false }
-  }
-
-  true
-}
-
-// A function that stores a NaN isn't even equal to itself, so two of those are compared by name.
-fn differ<F: Equal + Shown>(a: F, b: F) -> Bool {
-  claim result == not look_alike(a, b)
-
-  if a == b { return false }
-  not has_nan(a) or not has_nan(b) or "{a}" != "{b}"
-}
-
-// Two functions that store a NaN may match by name and still store different arguments, so they're
-// tried on both sets' members.
-fn ParetoSet.agrees_with(self, other: ParetoSet<Item, K>) -> Bool {
-  require @criteria.size == other.criteria.size
-
-  claim if @acts_like(other) { result }
-  claim if result
-      and @is_valid()
-      and other.is_valid()
-      and @looks_like(other)
-      and @can_trust_equality(other) {
-    @acts_like(other)
-  }
-
-  if @key_of != other.key_of {
-    if @items.any(item => @key_of(item) != other.key_of(item)) { return false }
-    if other.items.any(item => @key_of(item) != other.key_of(item)) { return false }
-  }
-
-  for at, criterion in @criteria {
-    if criterion != other.criteria[at] and not @ranks_like(other, at) { return false }
-  }
-
-  true
-}
-
-// Whether the two criteria at this position put both sets' members in the same order. Once those
-// are sorted, it's enough to ask about neighbors, so this takes O(n log n) comparisons.
-fn ParetoSet.ranks_like(self, other: ParetoSet<Item, K>, at: Size) -> Bool {
-  require at < @criteria.size, at < other.criteria.size
-  spec both = @items + other.items
-  spec are_fair = are_consistent(@criteria) and are_consistent(other.criteria)
-
-  claim if rank_alike(@criteria, other.criteria, at, both) { result }
-  claim if result and are_fair { rank_alike(@criteria, other.criteria, at, both) }
-
-  var members = List<read Item>()
-  for item in @items { members.push(item) }
-  for item in other.items { members.push(item) }
-  prove members.size == both.size and every i in 0..both.size { identical(members[i], both[i]) }
-  prove if are_fair {
-    is_strict_weak_order(members, (a, b) => verdict(@criteria, at, a, b) == :better)
-  }
-
-  prove if are_fair {
-    is_strict_weak_order(members, (a, b) => ask(@criteria, at, a, b) == :better)
-  }
-
-  members.sort_with((a, b) => ask(@criteria, at, a, b) == :better)
-  prove if are_fair {
-    members.sorted((a, b) => ask(@criteria, at, a, b) == :better)
-  }
-
-  prove if are_fair {
-    every j in 0..members.size {
-      every i in 0..j { verdict(@criteria, at, members[j], members[i]) != :better }
-    }
-  }
-
-  prove every x in both {
-    any member in members { identical(member, x) }
-  }
-
-  prove if are_fair {
-    every j in 0..members.size {
-      every i in 0..j { verdict(@criteria, at, members[i], members[j]) != :worse }
-    }
-  }
-
-  for i in 1..members.size {
-    invariant if are_fair {
-      every k in 0..min(i, members.size) {
-        every j in 0..k {
-          verdict(@criteria, at, members[j], members[k])
-            == verdict(other.criteria, at, members[j], members[k])
-        }
-      }
-    }
-
-    (a, b) = (members[i - 1], members[i])
-    if ask(@criteria, at, a, b) != ask(other.criteria, at, a, b) { return false }
-  }
-
-  true
-}
-
-fn ask<Item>(criteria: [Criterion<Item>], at: Size, a: Item, b: Item) -> Comparison {
-  require at < criteria.size
-  claim result == verdict(criteria, at, a, b)
-
-  criteria[at](a, b)
-}
-
 // Joins two lists that are in order of key, and have no key in common.
 fn interleave<Item, K: Ordered>(
   edit items: List<Item>,
@@ -368,11 +251,6 @@ fn challenge<Item: Owned>(
       before[at..],
       member => beats(criteria, newcomer, member),
       member => winner(criteria, member, newcomer) == :second,
-    )
-    filter_same(
-      before[at..],
-      member => not beats(criteria, newcomer, member),
-      member => winner(criteria, member, newcomer) != :second,
     )
   }
 
@@ -466,63 +344,6 @@ pub spec fn ParetoSet.has_same_functions(self, other: ParetoSet<Item, K>) -> Boo
   identical(@key_of, other.key_of) and identical(@criteria, other.criteria)
 }
 
-// The sets have equally many criteria, and each function looks like its counterpart.
-pub spec fn ParetoSet.looks_like(self, other: ParetoSet<Item, K>) -> Bool {
-  look_alike(@key_of, other.key_of)
-    and @criteria.size == other.criteria.size
-    and every i in 0..@criteria.size { look_alike_at(@criteria, other.criteria, i) }
-}
-
-// Two functions are equal, or else both store a NaN and they have the same name.
-pub spec fn look_alike<F: Equal + Shown>(a: F, b: F) -> Bool {
-  a == b or (a != a and b != b and "{a}" == "{b}")
-}
-
-// This goes by position for the same reason as `verdict`.
-pub spec fn look_alike_at<Item>(xs: [Criterion<Item>], ys: [Criterion<Item>], at: Int) -> Bool {
-  opaque
-
-  0 <= at < xs.size and at < ys.size and look_alike(xs[at], ys[at])
-}
-
-// The sets' functions give the same answers about all the members of both.
-pub spec fn ParetoSet.acts_like(self, other: ParetoSet<Item, K>) -> Bool {
-  both = @items + other.items
-  (every item in both { @key_of(item) == other.key_of(item) })
-    and every i in 0..@criteria.size { rank_alike(@criteria, other.criteria, i, both) }
-}
-
-pub spec fn rank_alike<Item>(
-  xs: [Criterion<Item>],
-  ys: [Criterion<Item>],
-  at: Int,
-  items: [Item],
-) -> Bool {
-  every a in items {
-    every b in items { verdict(xs, at, a, b) == verdict(ys, at, a, b) }
-  }
-}
-
-// Where `==` calls two of the sets' functions equal, they give the same answers. That's only false
-// of a function that tells equal arguments apart, such as 0.0 and -0.0.
-pub spec fn ParetoSet.can_trust_equality(self, other: ParetoSet<Item, K>) -> Bool {
-  both = @items + other.items
-  (if @key_of == other.key_of {
-    every item in both { @key_of(item) == other.key_of(item) }
-  })
-    and every i in 0..@criteria.size {
-      if are_equal_at(@criteria, other.criteria, i) {
-        rank_alike(@criteria, other.criteria, i, both)
-      }
-    }
-}
-
-pub spec fn are_equal_at<Item>(xs: [Criterion<Item>], ys: [Criterion<Item>], at: Int) -> Bool {
-  opaque
-
-  0 <= at < xs.size and at < ys.size and xs[at] == ys[at]
-}
-
 // What one criterion says of two items. The definitions go through this, by position, because the
 // prover can't otherwise tell that equal positions give equal answers in a caller's program.
 pub spec fn verdict<Item>(criteria: [Criterion<Item>], at: Int, a: Item, b: Item) -> Comparison {
@@ -589,14 +410,4 @@ proof fn beating_is_transitive<Item>(criteria: [Criterion<Item>], a: Item, b: It
 
   about beats(criteria, a, b), beats(criteria, b, c)
   claim if beats(criteria, a, b) and beats(criteria, b, c) { beats(criteria, a, c) }
-}
-
-// A set whose functions act like ours is as good as one that was built with ours.
-proof fn fits_our_functions<Item: Owned, K: Key + Ordered + Owned>(
-  ours: ParetoSet<Item, K>,
-  theirs: ParetoSet<Item, K>,
-) {
-  require theirs.is_valid(), ours.criteria.size == theirs.criteria.size, ours.acts_like(theirs)
-
-  claim is_in_key_order(theirs.items, ours.key_of) and has_no_loser(ours.criteria, theirs.items)
 }
