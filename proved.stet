@@ -1,7 +1,7 @@
 // The laws that span several calls. Each is proved of the real calls, for any key function and any
 // consistent criteria, with Ints standing for the items and their keys. Users can't import this.
 import ./pareto {
-  Comparison, ParetoSet, holds, is_unbeaten, keys_agree, prefer_higher, prefer_lower,
+  Comparison, ParetoSet, beats, holds, is_unbeaten, keys_agree, prefer_higher, prefer_lower,
 }
 
 pub type Best = ParetoSet<Int, Int>
@@ -84,6 +84,54 @@ pub fn merge_is_idempotent(a: Best) -> Bool {
   twice = merged(a, a)
   proof same_best(twice, a, a.items)
   twice.items == a.items
+}
+
+// The laws above would all hold if no criteria met `are_consistent`, or if `beats` were the wrong
+// way round. This one starts from a new set, assumes nothing, and is stated in the scores alone.
+pub fn best_offers(prices: [F64], ratings: [F64], offers: [Int]) -> List<Int> {
+  // Nothing is kept that wasn't offered, or that another offer is plainly better than.
+  claim every kept in result { offers.has(kept) }
+  claim every kept in result {
+    every offer in offers { not is_better_offer(prices, ratings, offer, kept) }
+  }
+
+  // No offer is lost unless a better one is kept.
+  claim every offer in offers {
+    result.has(offer) or any kept in result { is_better_offer(prices, ratings, kept, offer) }
+  }
+
+  empty = ParetoSet.new(itself, [by_price(_, _, prices), by_rating(_, _, ratings)])
+  prove empty.is_valid()
+  prove every a: Int {
+    every b: Int {
+      beats(empty.criteria, a, b) == is_better_offer(prices, ratings, a, b)
+    }
+  }
+
+  search(empty, offers).items
+}
+
+fn itself(offer: Int) -> Int { offer }
+
+fn by_price(a: Int, b: Int, prices: [F64]) -> Comparison {
+  prefer_lower(score_of(prices, a), score_of(prices, b))
+}
+
+fn by_rating(a: Int, b: Int, ratings: [F64]) -> Comparison {
+  prefer_higher(score_of(ratings, a), score_of(ratings, b))
+}
+
+// A score that's unknown is a NaN.
+pub fn score_of(scores: [F64], offer: Int) -> F64 { scores.get(offer) else (0.0 / 0.0) }
+
+pub spec fn is_better_offer(prices: [F64], ratings: [F64], a: Int, b: Int) -> Bool {
+  (a_price, b_price) = (score_of(prices, a), score_of(prices, b))
+  (a_rating, b_rating) = (score_of(ratings, a), score_of(ratings, b))
+  is_cheaper = not a_price.is_nan() and (a_price < b_price or b_price.is_nan())
+  is_rated_higher = not a_rating.is_nan() and (a_rating > b_rating or b_rating.is_nan())
+  (a_price <= b_price or b_price.is_nan())
+    and (a_rating >= b_rating or b_rating.is_nan())
+    and (is_cheaper or is_rated_higher)
 }
 
 // The ready-made comparisons go the right way, for each of the usual types of score.
