@@ -24,6 +24,20 @@ if grep -q unproved log; then fail "a user isn't warned of anything unproved"; f
 } > src/main.stet
 stet prove > log 2>&1 || fail "a program that mustn't panic can use the package"
 
+cat > src/main.stet << END
+import local/pareto { Comparison, ParetoSet, prefer_lower }
+
+fn itself(id: Int) -> Int { id }
+fn by_cost(a: Int, b: Int, costs: [F64]) -> Comparison { prefer_lower(costs[a], costs[b]) }
+
+fn main() {
+  var set = ParetoSet.new(itself, [by_cost(_, _, [5.0, 6.0])])
+  _ = set.insert(Env.args().size)
+  set.merge(copy set)
+}
+END
+stet prove > log 2>&1 || fail "a user's own criterion needn't be proved safe"
+
 sed -n '/^```stet$/,/^```$/p' "$package/README.md" | grep -v '^```' > src/readme.tests
 stet test src/readme.tests > log 2>&1 || fail "the README's example passes"
 grep -qw '1 test' log || fail "the README's example is run"
