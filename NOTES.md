@@ -8,6 +8,11 @@
 - **What if two different items have the same key?** The spec rules that out, and a set can't
   detect it, since it forgets the items that it discards. An item whose key is a member's is taken
   to be that member again, whatever its scores, so an insertion never updates a member.
+- **Should a merge refuse functions that it can't compare?** Stet's `==` can't compare two functions
+  that both store a NaN, and nothing else can see what they store. Refusing them would refuse sets
+  with the very same functions, which the spec says can merge. So they're refused only if their
+  names differ or they disagree about the members. A merge also trusts `==` that a stored 0.0 is the
+  same as -0.0.
 
 ## Rules that must always hold
 1. The set holds exactly the items that nothing it was given beats, whatever order they came in.
@@ -17,10 +22,10 @@
    member that really beats the newcomer.
 5. Merging gives what one search of all the items would have, so the order, the grouping and any
    repeats of the merges make no difference.
+6. A merge of sets whose functions differ is refused, or at worst goes by this set's functions. It
+   never leaves a member that another beats.
+7. No call panics or hangs, unless one of the user's functions does.
 
 ## Other rules
 - With no criteria, all items tie, so all are kept.
-- A merge compares the sets' functions one by one with `==`, along with the arguments that they
-  store. If two functions both store a NaN, then `==` can't tell. They must then have the same name,
-  and give the same answers about the members of both sets. So a merge may call the other set's
-  functions on this set's members.
+- If two functions both store a NaN, a merge may call the other set's on this set's members.

@@ -40,7 +40,7 @@ demo/main.stet is a whole program to start from. Run it with `stet run demo/main
 |-|-|
 | `ParetoSet.new(key_of, criteria)` | Makes an empty set, which uses these functions in every later call. |
 | `set.insert(item)` | Returns `:added(displaced)` with the members that it removed, `:beaten_by(key)` with the key of a member that beats it, or `:repeated` if its key is a member's. |
-| `set.merge(other)` | Leaves the set as if it had been given the other's items too. It fails with `DifferentFunctions`, and changes nothing, if the key functions or the lists of criteria differ. |
+| `set.merge(other)` | Leaves the set as if it had been given the other's items too. It fails with `DifferentFunctions`, and changes nothing, if the key functions or the lists of criteria differ (see below). |
 | `set.items` | The members, in order of key. It's read-only. |
 | `set.get(key)` | Returns the member with that key, or none. |
 | `prefer_lower(a, b)`, `prefer_higher(a, b)` | Compare two scores of any ordered type, for use in a criterion. A NaN is the worst score in both. |
@@ -58,11 +58,17 @@ The functions are named ones, and may store arguments, as in `by_score(_, _, whi
 check that keys are unique or that comparisons are consistent. If they aren't, what it holds may
 depend on the order of the items.
 
+A merge compares the two sets' functions one by one, with `==`. That can't compare two functions
+that both store a NaN, so those must have the same name, and give the same answers about the members
+of both sets. If they differ only about items that neither set holds, the merge goes ahead by this
+set's functions.
+
 ## Speed
 An insertion may scan all n members, and a merge may compare each member of one set with each of the
-other. `get` is a binary search. In the worst case, where two criteria conflict so that every item
-is kept, inserting 20,000 items took 1 s, and merging two such sets under 2 s. With 100,000 items,
-those took 24 s and 48 s. test/large.stet measures this.
+other, and sorts the members once for each criterion that stores a NaN. `get` is a binary search. In
+the worst case, where two criteria conflict so that every item is kept, inserting 20,000 items took
+1 s, and merging two such sets under 2 s. With 100,000 items, those took 24 s and 48 s.
+test/large.stet measures this.
 
 ## What's proved
 Given unique keys, consistent comparisons and the same functions for sets that are merged:
@@ -75,12 +81,26 @@ Given unique keys, consistent comparisons and the same functions for sets that a
   one search of all their items would.
 - `get` finds the member with a key, if there is one.
 
-These hold for any key function and any number of criteria, with Ints standing for the items and
-keys, and for calls that return. The laws that span several calls are in proved.stet.
+If the sets' functions may differ, given unique keys and consistent comparisons in each:
+- A merge is refused, and changes nothing, if the numbers of criteria differ, or if two functions
+  are unequal, unless both store a NaN, have the same name and agree about all the members.
+- A merge that goes ahead leaves exactly the members of either set that no member of either beats,
+  by this set's criteria.
 
-`prefer_lower` and `prefer_higher` are proved to go the right way for Ints, and to be consistent for
-F64s, including NaNs.
+Those two take it that functions which are `==` give the same answers. One that tells a stored 0.0
+from -0.0 doesn't, and a merge won't notice.
 
-Only tested: that a NaN is the worst score, scores of other types, and that sets with different
-functions are refused. The tests also compare insertions and merges with a plain version that
-compares every pair.
+With nothing assumed:
+- No call panics, and `insert`, `merge` and `get` always end, unless one of your own functions
+  panics or hangs, or memory runs out.
+- `prefer_lower` and `prefer_higher` go the right way and are consistent, for Int, F64, F32 and
+  Text. A NaN is worse than any number, and ties with another NaN.
+- A search that uses those two on a price and a rating, which may be any F64s, keeps no offer that
+  another is better than, and loses one only if it keeps a better one.
+
+The set's proofs hold for any key function and any number of criteria, with Ints standing for the
+items and keys. The laws that span several calls are in proved.stet.
+
+Only tested: other types of score, such as tuples, and other types of item and key. The tests also
+compare insertions and merges with a plain version that compares every pair, and test/as_a_user.sh
+tries the package, and the example above, from a new project. Speed is only measured.
