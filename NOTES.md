@@ -23,7 +23,7 @@
 5. Merging gives what one search of all the items would have, so the order, the grouping and any
    repeats of the merges make no difference.
 6. A merge of sets whose functions differ is refused, or at worst goes by this set's functions. It
-   never leaves a member that another beats.
+   never leaves a member that another beats. Functions that are `==` count as the same.
 7. No call panics or hangs, unless one of the user's functions does.
 
 ## Other rules

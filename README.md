@@ -81,7 +81,7 @@ Given unique keys, consistent comparisons and the same functions for sets that a
   one search of all their items would.
 - `get` finds the member with a key, if there is one.
 
-If the sets' functions may differ, given unique keys and consistent comparisons in each:
+If two sets' functions may differ, given consistent comparisons and keys unique across both sets:
 - A merge is refused, and changes nothing, if the numbers of criteria differ, or if two functions
   are unequal, unless both store a NaN, have the same name and agree about all the members.
 - A merge that goes ahead leaves exactly the members of either set that no member of either beats,
