@@ -1,5 +1,5 @@
-// Merges of sets whose functions store a NaN. Such a function isn't equal to anything, even itself,
-// so `==` can't say whether the sets match.
+// Merges in which `==` can't say whether the sets' functions match. One that stores a NaN isn't
+// equal to anything, even itself, and two that are equal may still give different answers.
 import pareto { Comparison, DifferentFunctions, ParetoSet, prefer_higher, prefer_lower }
 
 const nan = 0.0 / 0.0
@@ -127,4 +127,36 @@ test "one swap in a long table is found, wherever it is" {
 
   set.merge(filled(ParetoSet.new(itself, [lower(_, _, scores), by_id]), odds))
   expect set.items == (evens + odds).sorted()
+}
+
+// Two Sets are equal whatever their order, so a stored ranking is equal to its reverse.
+fn place_in(id: Int, ranking: Set<Int>) -> Int { ranking.position(id) else ranking.size }
+
+fn by_place(a: Int, b: Int, ranking: Set<Int>) -> Comparison {
+  prefer_lower(place_in(a, ranking), place_in(b, ranking))
+}
+
+test "criteria that are equal but rank differently don't let a beaten item in" {
+  ours = ParetoSet.new(itself, [by_id, by_place(_, _, Set.of([2, 1]))])
+  theirs = filled(ParetoSet.new(itself, [by_id, by_place(_, _, Set.of([1, 2]))]), [1, 2])
+  expect ours.criteria == theirs.criteria and filled(ours, theirs.items).items == [2]
+  check_refused(ours, theirs)
+}
+
+fn by_ratio(a: Int, b: Int, divisor: F64) -> Comparison {
+  prefer_lower(F64(a) / divisor, F64(b) / divisor)
+}
+
+test "nor do criteria that tell a stored 0.0 from -0.0" {
+  ours = ParetoSet.new(itself, [by_id, by_ratio(_, _, -0.0)])
+  theirs = filled(ParetoSet.new(itself, [by_id, by_ratio(_, _, 0.0)]), [-1, 1])
+  expect ours.criteria == theirs.criteria and filled(ours, theirs.items).items == [1]
+  check_refused(ours, theirs)
+}
+
+test "key functions that are equal but give different keys are refused" {
+  ours = ParetoSet.new(place_in(_, Set.of([2, 1])), [])
+  theirs = filled(ParetoSet.new(place_in(_, Set.of([1, 2])), []), [1, 2])
+  expect ours.key_of == theirs.key_of
+  check_refused(ours, theirs)
 }
