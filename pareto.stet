@@ -114,13 +114,12 @@ pub fn ParetoSet.insert(edit self, take item: Item) -> Insertion<Item, K> {
 pub fn ParetoSet.merge(edit self, take other: ParetoSet<Item, K>) fails DifferentFunctions {
   spec ours = old @items
   spec theirs = old other.items
-  spec were_valid =
-    (old self).is_valid() and (old other).is_valid() and (old self).can_trust_equality(old other)
+  spec were_valid = (old self).is_valid() and (old other).is_valid()
 
   claim terminates
   claim if (old self).has_same_functions(old other) { succeeds }
   claim if succeeds { (old self).looks_like(old other) }
-  claim if were_valid {
+  claim if were_valid and (old self).can_trust_equality(old other) {
     succeeds == ((old self).looks_like(old other) and (old self).acts_like(old other))
   }
 
