@@ -11,8 +11,7 @@
 - **Should a merge refuse functions that it can't compare?** Stet's `==` can't compare two functions
   that both store a NaN, and nothing else can see what they store. Refusing them would refuse sets
   with the very same functions, which the spec says can merge. So they're refused only if their
-  names differ or they disagree about the members. A merge also trusts `==` that a stored 0.0 is the
-  same as -0.0.
+  names differ or they disagree about the members.
 
 ## Rules that must always hold
 1. The set holds exactly the items that nothing it was given beats, whatever order they came in.
@@ -23,7 +22,7 @@
 5. Merging gives what one search of all the items would have, so the order, the grouping and any
    repeats of the merges make no difference.
 6. A merge of sets whose functions differ is refused, or at worst goes by this set's functions. It
-   never leaves a member that another beats. Functions that are `==` count as the same.
+   never leaves a member that another beats.
 7. No call panics or hangs, unless one of the user's functions does.
 
 ## Other rules

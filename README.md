@@ -58,17 +58,18 @@ The functions are named ones, and may store arguments, as in `by_score(_, _, whi
 check that keys are unique or that comparisons are consistent. If they aren't, what it holds may
 depend on the order of the items.
 
-A merge compares the two sets' functions one by one, with `==`. That can't compare two functions
-that both store a NaN, so those must have the same name, and give the same answers about the members
-of both sets. If they differ only about items that neither set holds, the merge goes ahead by this
-set's functions.
+A merge compares the two sets' functions one by one. Each pair must be `==`, and give the same
+answers about the other set's members, since `==` ignores a stored Set's or Map's order and a zero's
+sign. It can't compare two functions that both store a NaN, so those must have the same name, and
+give the same answers about the members of both sets. Functions that pass these checks and differ
+elsewhere aren't noticed, and the merge goes ahead by this set's.
 
 ## Speed
 An insertion may scan all n members, and a merge may compare each member of one set with each of the
-other, and sorts the members once for each criterion that stores a NaN. `get` is a binary search. In
-the worst case, where two criteria conflict so that every item is kept, inserting 20,000 items took
-1 s, and merging two such sets under 2 s. With 100,000 items, those took 24 s and 48 s.
-test/large.stet measures this.
+other. For each criterion, a merge also sorts the other set's members, or both sets' if the criterion
+stores a NaN. `get` is a binary search. In the worst case, where two criteria conflict so that every
+item is kept, inserting 20,000 items took 1 s, and merging two such sets under 2 s. With 100,000
+items, those took 24 s and 48 s. test/large.stet measures this.
 
 ## What's proved
 Given unique keys, consistent comparisons and the same functions for sets that are merged:
@@ -82,13 +83,11 @@ Given unique keys, consistent comparisons and the same functions for sets that a
 - `get` finds the member with a key, if there is one.
 
 If two sets' functions may differ, given consistent comparisons and keys unique across both sets:
-- A merge is refused, and changes nothing, if the numbers of criteria differ, or if two functions
-  are unequal, unless both store a NaN, have the same name and agree about all the members.
+- A merge is refused, and leaves this set as it was, if the numbers of criteria differ, or if two
+  functions disagree about the other set's members. It's also refused if two functions are unequal,
+  unless both store a NaN, have the same name and agree about the members of both sets.
 - A merge that goes ahead leaves exactly the members of either set that no member of either beats,
   by this set's criteria.
-
-Those two take it that functions which are `==` give the same answers. One that tells a stored 0.0
-from -0.0 doesn't, and a merge won't notice.
 
 With nothing assumed:
 - No call panics, and `insert`, `merge` and `get` always end, unless one of your own functions

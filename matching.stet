@@ -26,44 +26,42 @@ fn differ<F: Equal + Shown>(a: F, b: F) -> Bool {
   not has_nan(a) or not has_nan(b) or "{a}" != "{b}"
 }
 
-// Two functions that store a NaN may match by name and still store different arguments, so they're
-// tried on both sets' members.
+// Functions that match may still give different answers. Two that store a NaN were only compared by
+// name, so they're tried on both sets' members. Two that are equal may tell equal arguments apart,
+// as by a Set's order. Those are tried on the other set's members alone, which is all that a merge
+// relies on, so that adding a small set to a large one doesn't sort the large one.
 fn ParetoSet.agrees_with(self, other: ParetoSet<Item, K>) -> Bool {
   require @criteria.size == other.criteria.size
 
   claim if @acts_like(other) { result }
-  claim if result
-      and @is_valid()
-      and other.is_valid()
-      and @looks_like(other)
-      and @can_trust_equality(other) {
-    @acts_like(other)
-  }
+  claim if result and @is_valid() and other.is_valid() { @acts_like(other) }
 
-  if @key_of != other.key_of {
-    if @items.any(item => @key_of(item) != other.key_of(item)) { return false }
-    if other.items.any(item => @key_of(item) != other.key_of(item)) { return false }
+  if other.items.any(item => @key_of(item) != other.key_of(item)) { return false }
+  if @key_of != other.key_of and @items.any(item => @key_of(item) != other.key_of(item)) {
+    return false
   }
 
   for at, criterion in @criteria {
-    if criterion != other.criteria[at] and not @ranks_like(other, at) { return false }
+    ours = if criterion == other.criteria[at] { @items[..0] } else { @items[..] }
+    if not @ranks_like(other, at, ours) { return false }
   }
 
   true
 }
 
-// Whether the two criteria at this position put both sets' members in the same order. Once those
-// are sorted, it's enough to ask about neighbors, so this takes O(n log n) comparisons.
-fn ParetoSet.ranks_like(self, other: ParetoSet<Item, K>, at: Size) -> Bool {
+// Whether the two criteria at this position put `ours` and the other set's members in the same
+// order. Once those are sorted, it's enough to ask about neighbors, so this takes O(n log n)
+// comparisons.
+fn ParetoSet.ranks_like(self, other: ParetoSet<Item, K>, at: Size, ours: [Item]) -> Bool {
   require at < @criteria.size, at < other.criteria.size
-  spec both = @items + other.items
+  spec both = ours + other.items
   spec are_fair = are_consistent(@criteria) and are_consistent(other.criteria)
 
   claim if rank_alike(@criteria, other.criteria, at, both) { result }
   claim if result and are_fair { rank_alike(@criteria, other.criteria, at, both) }
 
   var members = List<read Item>()
-  for item in @items { members.push(item) }
+  for item in ours { members.push(item) }
   for item in other.items { members.push(item) }
   prove members.size == both.size and every i in 0..both.size { identical(members[i], both[i]) }
 
@@ -143,11 +141,17 @@ pub spec fn look_alike_at<Item>(xs: [Criterion<Item>], ys: [Criterion<Item>], at
   0 <= at < xs.size and at < ys.size and look_alike(xs[at], ys[at])
 }
 
-// The sets' functions give the same answers about all the members of both.
+// The sets' functions give the same answers about the other set's members, and those that aren't
+// equal do about the members of both.
 pub spec fn ParetoSet.acts_like(self, other: ParetoSet<Item, K>) -> Bool {
   both = @items + other.items
-  (every item in both { @key_of(item) == other.key_of(item) })
-    and every i in 0..@criteria.size { rank_alike(@criteria, other.criteria, i, both) }
+  (every item in other.items { @key_of(item) == other.key_of(item) })
+    and (@key_of == other.key_of or every item in both { @key_of(item) == other.key_of(item) })
+    and every i in 0..@criteria.size {
+      rank_alike(@criteria, other.criteria, i, other.items)
+        and (are_equal_at(@criteria, other.criteria, i)
+          or rank_alike(@criteria, other.criteria, i, both))
+    }
 }
 
 pub spec fn rank_alike<Item>(
@@ -159,20 +163,6 @@ pub spec fn rank_alike<Item>(
   every a in items {
     every b in items { verdict(xs, at, a, b) == verdict(ys, at, a, b) }
   }
-}
-
-// Where `==` calls two of the sets' functions equal, they give the same answers. That's only false
-// of a function that tells equal arguments apart, such as 0.0 and -0.0.
-pub spec fn ParetoSet.can_trust_equality(self, other: ParetoSet<Item, K>) -> Bool {
-  both = @items + other.items
-  (if @key_of == other.key_of {
-    every item in both { @key_of(item) == other.key_of(item) }
-  })
-    and every i in 0..@criteria.size {
-      if are_equal_at(@criteria, other.criteria, i) {
-        rank_alike(@criteria, other.criteria, i, both)
-      }
-    }
 }
 
 pub spec fn are_equal_at<Item>(xs: [Criterion<Item>], ys: [Criterion<Item>], at: Int) -> Bool {

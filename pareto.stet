@@ -119,7 +119,7 @@ pub fn ParetoSet.merge(edit self, take other: ParetoSet<Item, K>) fails Differen
   claim terminates
   claim if (old self).has_same_functions(old other) { succeeds }
   claim if succeeds { (old self).looks_like(old other) }
-  claim if were_valid and (old self).can_trust_equality(old other) {
+  claim if were_valid {
     succeeds == ((old self).looks_like(old other) and (old self).acts_like(old other))
   }
 
@@ -338,7 +338,7 @@ pub spec fn ParetoSet.is_valid(self) -> Bool {
   are_consistent(@criteria) and is_in_key_order(@items, @key_of) and has_no_loser(@criteria, @items)
 }
 
-// This is stricter than what merge can test, which takes a stored -0.0 for 0.0.
+// This is stricter than what merge can test, since `==` ignores a zero's sign and a Set's order.
 pub spec fn ParetoSet.has_same_functions(self, other: ParetoSet<Item, K>) -> Bool {
   identical(@key_of, other.key_of) and identical(@criteria, other.criteria)
 }
