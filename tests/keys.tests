@@ -1,0 +1,35 @@
+// The proofs use Ints as keys. Other types matter because a merge sorts by key, which std does in
+// its own way for each type and size, and `get` then has to find the members with `<`.
+import pareto { ParetoSet }
+
+fn itself<K: Copy + Owned>(key: K) -> K { key }
+
+fn set_of<K: Key + Ordered + Owned + Copy>(keys: [K]) -> ParetoSet<K, K> {
+  var set = ParetoSet<K, K>.new(itself, [])
+  for key in keys { _ = set.insert(key) }
+  set
+}
+
+// The first two thirds are merged with the last two, so that the sets overlap.
+fn check_merge<K: Key + Ordered + Owned + Copy>(keys: [K]) {
+  var set = set_of(keys[..2 * keys.size / 3])
+  set.merge(set_of(keys[keys.size / 3..]))
+  expect set.items.size == Set.of(keys).size
+  expect every at in 1..set.items.size { set.items[at - 1] < set.items[at] }
+  expect keys.all(key => set.get(key) is some(found) and found == key)
+}
+
+data Stop { line: Text, platform: i8 }
+
+Stop is Ordered
+
+test "a Text can be a key" (keys: List<Text>) { check_merge(keys) }
+test "so can a tuple" (keys: List<(Bool, u64, Text)>) { check_merge(keys) }
+test "so can an ordered record" (keys: List<Stop>) { check_merge(keys) }
+
+test "long lists of such keys stay in order" {
+  numbers = List.filled_by(600, at => at * 7919 % 601 - 300)
+  check_merge(numbers.map(n => "{"é".repeat(n.abs() % 3)}platform {n}"))
+  check_merge(numbers.map(n => (n % 2 == 0, u64.wrap(n), "{n}")))
+  check_merge(numbers.map(n => Stop { line: "{n % 7}", platform: i8.wrap(n) }))
+}
