@@ -11,7 +11,14 @@
 - **Should a merge refuse functions that it can't compare?** Stet's `==` can't compare two functions
   that both store a NaN, and nothing else can see what they store. Refusing them would refuse sets
   with the very same functions, which the spec says can merge. So they're refused only if their
-  names differ or they disagree about the members.
+  names differ or they disagree about the members. That costs a user who mixes up two such functions
+  in two ways. If they differ only about items that were discarded, the merge goes ahead without
+  them. If one stores a shorter table, it may be asked about the other set's members, and panic.
+  Refusing every function that stores a NaN would end both.
+- **Should items that can't be copied be handed back?** The spec only has an insertion report what
+  it displaced, so nothing else is. The members can't be moved out when a search ends, and a refused
+  merge drops the other set. The alternative is an `into_items` call, and a `merge` that edits the
+  other set and only empties it on success.
 
 ## Rules that must always hold
 1. The set holds exactly the items that nothing it was given beats, whatever order they came in.
@@ -27,4 +34,5 @@
 
 ## Other rules
 - With no criteria, all items tie, so all are kept.
-- If two functions both store a NaN, a merge may call the other set's on this set's members.
+- A merge calls this set's functions on the other's members. If two functions both store a NaN, it
+  may also call the other set's on this set's members.

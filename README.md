@@ -40,13 +40,15 @@ demo/main.stet is a whole program to start from. Run it with `stet run demo/main
 |-|-|
 | `ParetoSet.new(key_of, criteria)` | Makes an empty set, which uses these functions in every later call. |
 | `set.insert(item)` | Returns `:added(displaced)` with the members that it removed, `:beaten_by(key)` with the key of a member that beats it, or `:repeated` if its key is a member's. |
-| `set.merge(other)` | Leaves the set as if it had been given the other's items too. It fails with `DifferentFunctions`, and changes nothing, if the key functions or the lists of criteria differ (see below). |
+| `set.merge(other)` | Leaves the set as if it had been given the other's items too. It fails with `DifferentFunctions`, and leaves this set as it was, if the key functions or the lists of criteria differ (see below). |
 | `set.items` | The members, in order of key. It's read-only. |
 | `set.get(key)` | Returns the member with that key, or none. |
-| `prefer_lower(a, b)`, `prefer_higher(a, b)` | Compare two scores of any ordered type, for use in a criterion. A NaN is the worst score in both. |
+| `prefer_lower(a, b)`, `prefer_higher(a, b)` | Compare two scores of any ordered type, for use in a criterion. A NaN is the worst score in both. So is a tuple or list that holds one anywhere, and all such scores tie. |
 
 ## What you bring
-- **An item type** that owns its data. It needn't be comparable or copyable.
+- **An item type** that owns its data. It needn't be comparable or copyable. But items that can't be
+  copied only come back when an insertion displaces them. Members can only be read, a newcomer
+  that's turned away is dropped, and a merge uses up the other set even if it fails.
 - **A key** for each item, such as an Int, a Text or a tuple. Different items need different keys.
   Items that tie on every criterion are all kept, and only their keys tell them apart.
 - **A comparison for each criterion,** which says whether its first item is `:better`, `:tied` or
@@ -62,7 +64,8 @@ A merge compares the two sets' functions one by one. Each pair must be `==`, and
 answers about the other set's members, since `==` ignores a stored Set's or Map's order and a zero's
 sign. It can't compare two functions that both store a NaN, so those must have the same name, and
 give the same answers about the members of both sets. Functions that pass these checks and differ
-elsewhere aren't noticed, and the merge goes ahead by this set's.
+elsewhere aren't noticed, and the merge goes ahead by this set's. It may then lack an item that the
+other set discarded, so make the sets that you'll merge in one place.
 
 ## Speed
 An insertion may scan all n members, and a merge may compare each member of one set with each of the

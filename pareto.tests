@@ -35,6 +35,9 @@ test "scores with several parts are compared by their first difference" {
     expect prefer_lower(low, spoiled) == :better and prefer_lower(spoiled, low) == :worse
     expect prefer_higher(low, spoiled) == :better and prefer_higher(spoiled, low) == :worse
   }
+
+  expect prefer_lower(spoiled, (5.0, 0.0 / 0.0)) == :tied
+  expect prefer_higher(spoiled, (5.0, 0.0 / 0.0)) == :tied
 }
 
 test "an item wins if it's better on one criterion and worse on none" {
