@@ -14,7 +14,8 @@
   names differ or they disagree about the members. That costs a user who mixes up two such functions
   in two ways. If they differ only about items that were discarded, the merge goes ahead without
   them. If one stores a shorter table, it may be asked about the other set's members, and panic.
-  Refusing every function that stores a NaN would end both.
+  Refusing every function that stores a NaN would end both. The first would remain for functions
+  that are `==` and still differ, as by a stored Set's order, which no check can rule out.
 - **Should items that can't be copied be handed back?** The spec only has an insertion report what
   it displaced, so nothing else is. The members can't be moved out when a search ends, and a refused
   merge drops the other set. The alternative is an `into_items` call, and a `merge` that edits the
