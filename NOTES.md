@@ -1,27 +1,10 @@
 # Notes
 
 ## Open questions about the spec
-- **Where are the functions passed?** The spec has the user pass "the same functions to every call",
-  and leaves the interface to the builder. Here they're passed once, to `ParetoSet.new`, and the set
-  uses them in every later call, so they can't differ by mistake. The price is that they have to be
-  named functions, with any arguments that they store, and not closures.
-- **What if two different items have the same key?** The spec rules that out, and a set can't
-  detect it, since it forgets the items that it discards. An item whose key is a member's is taken
-  to be that member again, whatever its scores, so an insertion never updates a member.
-- **Should a merge refuse functions that it can't compare?** Stet's `==` can't compare two functions
-  that both store a NaN, and nothing else can see what they store. Refusing them would refuse sets
-  with the very same functions, which the spec says can merge. So they're refused only if their
-  names differ or they disagree about the members. That costs a user who mixes up two such functions
-  in two ways. If they differ only about items that were discarded, the merge goes ahead without
-  them. If one stores a shorter table, it may be asked about the other set's members, and panic.
-  Refusing every function that stores a NaN would end both. The first would remain for functions
-  that are `==` and still differ, as by a stored Set's order, which no check can rule out.
-- **Should items that can't be copied be handed back?** The spec only has an insertion report what
-  it displaced, so nothing else is. The members can't be moved out when a search ends, and a refused
-  merge drops the other set. The alternative is an `into_items` call, and a `merge` that edits the
-  other set and only empties it on success.
+None.
 
 ## Rules that must always hold
+For a plain set:
 1. The set holds exactly the items that nothing it was given beats, whatever order they came in.
 2. Different items that tie on everything are all kept, and no item is there twice.
 3. A beaten or repeated item changes nothing.
@@ -29,11 +12,32 @@
    member that really beats the newcomer.
 5. Merging gives what one search of all the items would have, so the order, the grouping and any
    repeats of the merges make no difference.
+
+For both kinds of set:
+
 6. A merge of sets whose functions differ is refused, or at worst goes by this set's functions. It
    never leaves a member that another beats.
 7. No call panics or hangs, unless one of the user's functions does.
+8. A plain set can't withdraw, and can't be merged with one that has a reserve, in either direction.
+
+For a set with a reserve, where an item is *in play* from its insertion until its key is withdrawn:
+
+9. The members are exactly what comparing every pair of the items in play would leave, whatever the
+   order, grouping or repeats of insertions, withdrawals and merges. The rest are in reserve, and
+   listing the members or looking one up never shows them.
+10. A withdrawn key never comes back, even if it was withdrawn before it was seen, or only in the
+    other set of a merge. No other item that was inserted is ever lost.
+11. An item whose key is in play or withdrawn changes nothing, whatever its scores. Nor does
+    withdrawing a key again, or a merge that's refused.
+12. Every report tells the truth: exactly who left and exactly who came back, each in order of key,
+    or a present member that really beats the item.
 
 ## Other rules
 - With no criteria, all items tie, so all are kept.
 - A merge calls this set's functions on the other's members. If two functions both store a NaN, it
   may also call the other set's on this set's members.
+- Two functions that both store a NaN may pass a merge's checks though one has a shorter table. That
+  one may then be asked about the other set's members, and panic.
+- If two sets that are merged have different items under one key, the other set's is a repeat.
+- A merge of sets with reserves tries the functions on the members alone. If it goes ahead, it keys
+  and judges the other's reserve by this set's functions.
