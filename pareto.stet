@@ -8,7 +8,7 @@ pub module
 // This doesn't cover the functions that a user brings.
 must not panic
 
-part matching
+part matching, reserve
 
 // How one item fares against another on a single criterion.
 pub type Comparison = better | tied | worse
@@ -60,8 +60,7 @@ pub fn ParetoSet.get(self, key: K) -> read Item? {
     every member in @items { @key_of(member) != key }
   }
 
-  member = try @items.get(position(@items, @key_of, key))
-  if @key_of(member) == key { member } else { none }
+  find_member(@items, @key_of, key)
 }
 
 // Adds an item unless it's repeated or beaten, and removes the members that it beats. It takes O(n)
@@ -199,6 +198,14 @@ fn interleave<Item, K: Ordered>(
 
   items.append(more)
   items.sort_by(key_of)
+}
+
+// Returns the item with this key, from a list that's in order of key.
+fn find_member<Item, K: Ordered>(items: [Item], key_of: fn(Item) -> K, key: K) -> read Item? {
+  from items
+
+  member = try items.get(position(items, key_of, key))
+  if key_of(member) == key { member } else { none }
 }
 
 // Where an item with this key is, or would go, in a list that's in order of key.
