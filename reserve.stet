@@ -13,6 +13,11 @@ pub type ReserveSet<Item: Owned, K: Key + Ordered + Owned> {
   // The members, in order of key.
   pub readonly items: List<Item>,
   reserve: Map<K, Item> = Map(),
+  // Each key in reserve is listed behind one member that beats it. It can't come back while that
+  // member stays, so a withdrawal only looks behind the members that leave. A key that's withdrawn
+  // from the reserve stays in its list until then.
+  behind: Map<K, List<K>> = Map(),
+  withdrawn: Set<K> = Set(),
 }
 
 // What became of an item that was inserted in a set with a reserve.
@@ -20,11 +25,16 @@ pub type Placement<K> =
   | added(List<K>)  // It's now a member, and sent these to the reserve. They're in order of key.
   | beaten_by(K)    // It joined the reserve, since the member with this key beats it.
   | repeated        // Nothing changed, since its key is in play already.
+  | withdrawn       // Nothing changed, since its key has been withdrawn.
+
+// What a withdrawal did to the members. Both lists are in order of key.
+pub data Withdrawal<K> { left: List<K>, came_back: List<K> }
 
 // Where a key stands in a set with a reserve.
 pub type Status<K> =
   | member
   | in_reserve(K)  // The member with this key beats it.
+  | withdrawn
   | unknown
 
 // Returns an empty set. key_of has to give each distinct item a key of its own.
@@ -43,6 +53,7 @@ pub fn ReserveSet.reserve_size(self) -> Size { @reserve.size }
 // Says where a key stands. For one in reserve, this takes O(n) comparisons on each criterion.
 pub fn ReserveSet.status(self, key: K) -> Status<K> {
   if @get(key) is not none { return :member }
+  if @withdrawn.has(key) { return :withdrawn }
   item = @reserve.get(key) else return :unknown
 
   // Only inconsistent comparisons can leave no member that beats it. Even those mustn't cause a
@@ -54,18 +65,76 @@ pub fn ReserveSet.status(self, key: K) -> Status<K> {
 // Puts an item in play unless its key is known. It takes O(n) comparisons on each criterion.
 pub fn ReserveSet.insert(edit self, take item: Item) -> Placement<K> {
   key = @key_of(item)
+  if @withdrawn.has(key) { return :withdrawn }
   if @reserve.has(key) or @get(key) is not none { return :repeated }
+  @place(item)
+}
 
+// Withdraws these keys for good, even those that the set has never seen, and brings back the items
+// that nothing in play beats any more.
+pub fn ReserveSet.withdraw(edit self, take keys: List<K>) -> Withdrawal<K> {
+  has_member = keys.any(key => @get(key) is not none)
+  for key in take keys {
+    _ = @reserve.swap_remove(key)
+    @withdrawn.put(key)
+  }
+
+  if not has_member { return Withdrawal { left: [], came_back: [] } }
+
+  left = @member_keys().into_filtered(key => @withdrawn.has(key))
+  @items.retain(member => not @withdrawn.has(@key_of(member)))
+  var stayed = Set<K>()
+  for member in @items { stayed.put(@key_of(member)) }
+
+  for key in left {
+    for waiting in @behind.swap_remove(key) else [] {
+      if @reserve.swap_remove(waiting) is some(item) { _ = @place(item) }
+    }
+  }
+
+  // One that's placed may be displaced by the next, so only the end tells which came back.
+  came_back = @member_keys().into_filtered(key => not stayed.has(key))
+  Withdrawal { left, came_back }
+}
+
+fn ReserveSet.member_keys(self) -> List<K> { @items.map(member => @key_of(member)) }
+
+// Makes an item a member, or lists it behind one that beats it. Its key mustn't be in the set.
+fn ReserveSet.place(edit self, take item: Item) -> Placement<K> {
   match challenge(edit @items, @criteria, item) {
     :lost_to(at) => {
-      _ = @reserve.put(key, item)
+      @list_behind(@key_of(@items[at]), @key_of(item))
+      _ = @reserve.put(@key_of(item), item)
       :beaten_by(@key_of(@items[at]))
     }
     :displaced(losers) => {
       displaced = losers.map(loser => @key_of(loser))
-      for loser in take losers { _ = @reserve.put(@key_of(loser), loser) }
-      @items.insert(position(@items, @key_of, key), item)
+
+      // The newcomer beats the losers, and so beats all that was behind them.
+      var beaten = List<K>()
+      for loser in take losers {
+        join(edit beaten, @behind.swap_remove(@key_of(loser)) else [])
+        beaten.push(@key_of(loser))
+        _ = @reserve.put(@key_of(loser), loser)
+      }
+
+      _ = @behind.put(@key_of(item), beaten)
+      @items.insert(position(@items, @key_of, @key_of(item)), item)
       :added(displaced)
     }
   }
+}
+
+fn ReserveSet.list_behind(edit self, take member: K, take key: K) {
+  if edit @behind.get(member) is some(keys) {
+    keys.push(key)
+  } else {
+    _ = @behind.put(member, [key])
+  }
+}
+
+// Moves the shorter list onto the longer, or a run of ever better items would take quadratic time.
+fn join<K>(edit keys: List<K>, take more: List<K>) {
+  if more.size > keys.size { swap(edit keys, edit more) }
+  keys.append(more)
 }

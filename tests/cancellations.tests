@@ -1,5 +1,6 @@
 // Examples of what a user of a set with a reserve sees.
-import pareto { Comparison, ReserveSet, prefer_lower }
+import pareto { Comparison, ReserveSet, Withdrawal, prefer_lower }
+import random
 
 data Journey { name: Text, fare: Int, minutes: Int }
 
@@ -15,6 +16,7 @@ const minibus = Journey { name: "minibus", fare: 25, minutes: 240 }
 const train = Journey { name: "train", fare: 25, minutes: 120 }
 const bus = Journey { name: "bus", fare: 20, minutes: 300 }
 const plane = Journey { name: "plane", fare: 120, minutes: 60 }
+const ferry = Journey { name: "ferry", fare: 10, minutes: 30 }
 const taxi = Journey { name: "taxi", fare: 90, minutes: 150 }
 
 fn set_of(journeys: [Journey]) -> Journeys {
@@ -47,6 +49,70 @@ test "a key in play is a repeat whatever its scores, and a beaten newcomer joins
 
   expect set.insert(taxi) == :beaten_by("train")
   expect set.items == [bus, plane, train] and set.reserve_size() == 4
+  expect set.withdraw(["train"]).came_back == ["coach", "minibus", "taxi"]
+  expect set.get("coach") == coach
+}
+
+test "a withdrawal brings back what nothing else beats, and a second changes nothing" {
+  var set = timetable()
+  expect set.withdraw(["train"]) == Withdrawal { left: ["train"], came_back: ["coach", "minibus"] }
+  expect set.items == [bus, coach, minibus, plane]
+  expect set.status("slow") is :in_reserve("coach" | "minibus")
+
+  expect set.withdraw(["train"]) == Withdrawal { left: [], came_back: [] }
+  expect set.items == [bus, coach, minibus, plane] and set.reserve_size() == 1
+}
+
+test "keys that are withdrawn together don't come back in between" {
+  var set = timetable()
+  report = set.withdraw(["minibus", "train", "coach", "train"])
+  expect report == Withdrawal { left: ["train"], came_back: ["slow"] }
+  expect set.items == [bus, plane, slow] and set.reserve_size() == 0
+}
+
+test "a key is withdrawn for good, even if it's in reserve or unknown" {
+  var set = timetable()
+  expect set.withdraw(["coach", "ferry"]) == Withdrawal { left: [], came_back: [] }
+  expect set.reserve_size() == 2
+  expect set.status("coach") == :withdrawn and set.status("ferry") == :withdrawn
+
+  expect set.insert(ferry) == :withdrawn
+  expect set.items == [bus, plane, train]
+  expect set.withdraw(["train"]).came_back == ["minibus"]
+}
+
+test "each withdrawal from a chain brings back just the next item" {
+  var chain =
+    List.filled_by(1000, at => Journey { name: "{at + 1}", fare: at + 1, minutes: at + 1 })
+  var rng = random.new(1)
+  match each("best first", "worst first", "shuffled") {
+    "worst first" => chain.reverse()
+    "shuffled" => rng.shuffle(edit chain)
+    else => {}
+  }
+
+  var set = set_of(chain)
+  for i in 1..1000 {
+    report = set.withdraw(set.items.map(name_of))
+    expect report == Withdrawal { left: ["{i}"], came_back: ["{i + 1}"] }
+  }
+
+  expect set.withdraw(set.items.map(name_of)) == Withdrawal { left: ["1000"], came_back: [] }
+  expect set.items.is_empty() and set.reserve_size() == 0
+}
+
+unique type Ticket { id: Int, price: Int }
+
+fn id_of(ticket: Ticket) -> Int { ticket.id }
+fn by_price(a: Ticket, b: Ticket) -> Comparison { prefer_lower(a.price, b.price) }
+
+test "items needn't be copyable" {
+  var set = ReserveSet.new(id_of, [by_price])
+  expect set.insert(Ticket { id: 1, price: 20 }) == :added([])
+  expect set.insert(Ticket { id: 2, price: 10 }) == :added([1])
+  expect set.insert(Ticket { id: 3, price: 30 }) == :beaten_by(2)
+  expect set.withdraw([2]) == Withdrawal { left: [2], came_back: [1] }
+  expect set.get(1) is some(ticket) and ticket.price == 20
 }
 
 fn itself(id: Int) -> Int { id }
@@ -61,4 +127,6 @@ test "inconsistent comparisons neither cause a panic nor lose an item" {
   for id in 0..3 { _ = set.insert(id) }
   expect set.items == [2] and set.reserve_size() == 2
   expect set.status(1) == :in_reserve(2) and set.status(0) == :in_reserve(0)
+  _ = set.withdraw([2])
+  expect set.items == [1] and set.status(0) == :in_reserve(1)
 }
