@@ -97,6 +97,21 @@ pub fn ReserveSet.withdraw(edit self, take keys: List<K>) -> Withdrawal<K> {
   Withdrawal { left, came_back }
 }
 
+// Leaves the set as if it had been given the other set's insertions and withdrawals too. It takes
+// about as long as making those calls.
+pub fn ReserveSet.merge(edit self, take other: ReserveSet<Item, K>) fails DifferentFunctions {
+  // The members are lent to plain sets, so that the functions get the very same checks.
+  ours = ParetoSet { key_of: @key_of, criteria: @criteria, items: @items.take() }
+  theirs = ParetoSet { key_of: other.key_of, criteria: other.criteria, items: take other.items }
+  is_match = ours.matches(theirs) and ours.agrees_with(theirs)
+  @items = take ours.items
+  if not is_match { fail DifferentFunctions {} }
+
+  _ = @withdraw((take other.withdrawn).into_list())
+  for item in take theirs.items { _ = @insert(item) }
+  for (_, item) in take (take other.reserve).into_list() { _ = @insert(item) }
+}
+
 fn ReserveSet.member_keys(self) -> List<K> { @items.map(member => @key_of(member)) }
 
 // Makes an item a member, or lists it behind one that beats it. Its key mustn't be in the set.

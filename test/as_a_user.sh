@@ -58,3 +58,27 @@ END
   if stet check src/main.stet > log 2>&1; then fail "$misuse is refused"; fi
   grep -q readonly log || fail "$misuse is refused because the field is read-only"
 done
+
+# Writes a program that ends with this line, and has stet check it.
+check_with_both_kinds() {
+  cat > src/main.stet << END
+import local/pareto { ParetoSet, ReserveSet }
+
+fn itself(id: Int) -> Int { id }
+
+fn main() {
+  var plain = ParetoSet.new(itself, []), reserved = ReserveSet.new(itself, [])
+  _ = plain.insert(1)
+  _ = reserved.insert(2)
+  $1
+}
+END
+  stet check src/main.stet > log 2>&1
+}
+
+check_with_both_kinds '_ = reserved.withdraw([2])' || fail "a set with a reserve can withdraw"
+for misuse in '_ = plain.withdraw([1])' 'plain.merge(reserved)' 'reserved.merge(plain)' \
+  'reserved.items.push(1)' 'reserved.withdrawn.clear()'; do
+  if check_with_both_kinds "$misuse"; then fail "$misuse is refused"; fi
+  grep -q 'main.stet:9:.*error' log || fail "$misuse is what's refused"
+done

@@ -1,5 +1,5 @@
 // Examples of what a user of a set with a reserve sees.
-import pareto { Comparison, ReserveSet, Withdrawal, prefer_lower }
+import pareto { Comparison, DifferentFunctions, ReserveSet, Withdrawal, prefer_lower }
 import random
 
 data Journey { name: Text, fare: Int, minutes: Int }
@@ -101,6 +101,31 @@ test "each withdrawal from a chain brings back just the next item" {
   expect set.items.is_empty() and set.reserve_size() == 0
 }
 
+test "either side's withdrawal wins a merge, and merging again changes nothing" {
+  var a = set_of([train, coach, slow]), b = set_of([ferry, bus])
+  _ = a.withdraw(["ferry"])
+  _ = b.withdraw(["train"])
+  if each(false, true) { swap(edit a, edit b) }
+
+  var both = copy a
+  for other in [b, a, b] {
+    both.merge(other)
+    expect both.items == [bus, coach] and both.reserve_size() == 1
+    expect both.status("slow") == :in_reserve("coach")
+    expect both.status("ferry") == :withdrawn and both.status("train") == :withdrawn
+  }
+}
+
+test "a merge that's refused takes neither items nor withdrawals" {
+  var set = set_of([train, coach]), other = ReserveSet.new(name_of, [by_fare])
+  _ = other.insert(bus)
+  _ = other.withdraw(["train"])
+
+  expect set.merge(other) fails DifferentFunctions {}
+  expect set.items == [train]
+  expect set.status("coach") == :in_reserve("train") and set.status("bus") == :unknown
+}
+
 unique type Ticket { id: Int, price: Int }
 
 fn id_of(ticket: Ticket) -> Int { ticket.id }
@@ -113,6 +138,13 @@ test "items needn't be copyable" {
   expect set.insert(Ticket { id: 3, price: 30 }) == :beaten_by(2)
   expect set.withdraw([2]) == Withdrawal { left: [2], came_back: [1] }
   expect set.get(1) is some(ticket) and ticket.price == 20
+
+  var other = ReserveSet.new(id_of, [by_price])
+  _ = other.insert(Ticket { id: 4, price: 25 })
+  _ = other.insert(Ticket { id: 5, price: 26 })
+  _ = other.withdraw([1])
+  set.merge(other)
+  expect set.items.map(id_of) == [4] and set.reserve_size() == 2
 }
 
 fn itself(id: Int) -> Int { id }

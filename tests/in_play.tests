@@ -94,6 +94,13 @@ fn Trial.check_withdrawal(edit self, ids: List<Int>) {
     == Withdrawal { left: ids_only_in(before, after), came_back: ids_only_in(after, before) }
 }
 
+fn Trial.check_merge(edit self, other: Trial) {
+  @set.merge(other.set)
+  for point in other.model.in_play { @model.insert(point) }
+  @model.withdraw(other.model.withdrawn)
+  @check_contents()
+}
+
 fn Trial.check_contents(self) {
   members = @model.members()
   expect @set.items == members
@@ -127,8 +134,8 @@ fn random_id(edit rng: random.Rng) -> Id { Id(rng.below(id_count)) }
 fn random_score(edit rng: random.Rng) -> Score { Score(rng.below(4)) }
 
 // Generated steps soon withdraw every key, so these are mostly insertions, which fill the reserve.
-fn busy_steps(edit rng: random.Rng) -> List<Step> {
-  List.filled_by(rng.below(30), _ => match rng.below(10) {
+fn busy_steps(edit rng: random.Rng, limit: Int) -> List<Step> {
+  List.filled_by(rng.below(limit), _ => match rng.below(10) {
     0 => :withdraw(random_id(edit rng))
     1 => :withdraw_all([random_id(edit rng), random_id(edit rng), random_id(edit rng)])
     else => :insert(Point {
@@ -142,7 +149,36 @@ test "so does each step of a busy search" {
   count = each(1..=3)
   var rng = random.new(count)
   for _ in 0..300 {
-    var trial = Trial.after(busy_steps(edit rng), count)
+    var trial = Trial.after(busy_steps(edit rng, 30), count)
     trial.check_draining()
+  }
+}
+
+// The merged set has to go on working, so it's given more steps, and is then drained.
+fn check_merges(xs: [Step], ys: [Step], zs: [Step], later: [Step], count: CriterionCount) {
+  var a = Trial.after(xs, count), b = Trial.after(ys, count)
+  b.check_merge(Trial.after(zs, count))
+  a.check_merge(b)
+  a.check_merge(copy a)
+  for step in later { a.check_step(step) }
+  a.check_merge(b)
+  a.check_draining()
+}
+
+test "a merge holds what one set would, if given the steps of both" (
+  xs: List<Step>,
+  ys: List<Step>,
+  zs: List<Step>,
+  later: List<Step>,
+) {
+  check_merges(xs, ys, zs, later, each(0..=3))
+}
+
+test "so does a merge of busy searches" {
+  count = each(1..=3)
+  var rng = random.new(count)
+  for _ in 0..300 {
+    searches = List.filled_by(4, _ => busy_steps(edit rng, 12))
+    check_merges(searches[0], searches[1], searches[2], searches[3], count)
   }
 }

@@ -1,6 +1,6 @@
 // Merges in which `==` can't say whether the sets' functions match. One that stores a NaN isn't
 // equal to anything, even itself, and two that are equal may still give different answers.
-import pareto { Comparison, DifferentFunctions, ParetoSet, prefer_higher, prefer_lower }
+import pareto { Comparison, DifferentFunctions, ParetoSet, ReserveSet, prefer_higher, prefer_lower }
 
 const nan = 0.0 / 0.0
 const costs: List<F64> = [nan, 5.0, 6.0]
@@ -18,6 +18,16 @@ fn check_refused(take set: ParetoSet<Int, Int>, other: ParetoSet<Int, Int>) {
   before = copy set.items
   expect set.merge(other) fails DifferentFunctions {}
   expect set.items == before
+
+  var reserved = with_reserve(set)
+  expect reserved.merge(with_reserve(other)) fails DifferentFunctions {}
+  expect reserved.items == before
+}
+
+fn with_reserve(plain: ParetoSet<Int, Int>) -> ReserveSet<Int, Int> {
+  var set = ReserveSet.new(plain.key_of, plain.criteria)
+  for id in plain.items { _ = set.insert(id) }
+  set
 }
 
 fn check_refused_both_ways(a: ParetoSet<Int, Int>, b: ParetoSet<Int, Int>) {
@@ -106,8 +116,10 @@ test "sets merge exactly when their tables rank all their members alike" (
 
   if members.all(a => members.all(b => lower(a, b, our_table) == lower(a, b, their_table))) {
     expected = filled(set, other.items)
+    var reserved = with_reserve(set)
     set.merge(other)
-    expect set.items == expected.items
+    reserved.merge(with_reserve(other))
+    expect set.items == expected.items and reserved.items == expected.items
   } else {
     check_refused_both_ways(set, other)
   }
