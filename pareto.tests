@@ -50,3 +50,17 @@ test "an item wins if it's better on one criterion and worse on none" {
   expect winner(criteria, train, journey("faster but dearer", 41, 119)) == :neither
   expect winner(criteria, train, journey("twin", 40, 120)) == :neither
 }
+
+fn name_of(journey: Journey) -> Text { journey.name }
+
+// This is what keeps a withdrawal quick, and no answer shows it.
+test "the reserve is spread over the members that beat it, even after withdrawals" {
+  var set = ReserveSet.new(name_of, [by_fare, by_duration])
+  for at in 0..100 { _ = set.insert(journey("member {at}", at, 100 - at)) }
+  for at in 0..1000 { _ = set.insert(journey("spare {at}", 200, 200)) }
+
+  for _ in 0..10 {
+    expect set.behind.all((_, keys) => keys.size <= 20)
+    _ = set.withdraw([set.items[0].name])
+  }
+}

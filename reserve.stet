@@ -18,6 +18,8 @@ pub type ReserveSet<Item: Owned, K: Key + Ordered + Owned> {
   // from the reserve stays in its list until then.
   behind: Map<K, List<K>> = Map(),
   withdrawn: Set<K> = Set(),
+  // The position of the first member that's offered the next item.
+  turn: Size = 0,
 }
 
 // What became of an item that was inserted in a set with a reserve.
@@ -116,7 +118,8 @@ fn ReserveSet.member_keys(self) -> List<K> { @items.map(member => @key_of(member
 
 // Makes an item a member, or lists it behind one that beats it. Its key mustn't be in the set.
 fn ReserveSet.place(edit self, take item: Item) -> Placement<K> {
-  match challenge(edit @items, @criteria, item) {
+  @turn = if @turn + 1 < @items.size { @turn + 1 } else { 0 }
+  match challenge_in_turn(edit @items, @turn, @criteria, item) {
     :lost_to(at) => {
       @list_behind(@key_of(@items[at]), @key_of(item))
       _ = @reserve.put(@key_of(item), item)
@@ -139,6 +142,24 @@ fn ReserveSet.place(edit self, take item: Item) -> Placement<K> {
     }
   }
 }
+
+// A scan from the start would list most of the reserve behind the member with the lowest key, and
+// pass it all on to the next when that one's withdrawn. So a few others are tried first. It's only
+// a few, since the scan may end at once where they'd all be in vain.
+fn challenge_in_turn<Item: Owned>(
+  edit members: List<Item>,
+  turn: Size,
+  criteria: [Criterion<Item>],
+  newcomer: Item,
+) -> Outcome<Item> {
+  for at in turn..min(turn + tries_in_turn, members.size) {
+    if winner(criteria, members[at], newcomer) == :first { return :lost_to(at) }
+  }
+
+  challenge(edit members, criteria, newcomer)
+}
+
+const tries_in_turn = 8
 
 fn ReserveSet.list_behind(edit self, take member: K, take key: K) {
   if edit @behind.get(member) is some(keys) {
