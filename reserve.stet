@@ -13,9 +13,9 @@ pub type ReserveSet<Item: Owned, K: Key + Ordered + Owned> {
   // The members, in order of key.
   pub readonly items: List<Item>,
   reserve: Map<K, Item> = Map(),
-  // Each key in reserve is listed behind one member that beats it. It can't come back while that
-  // member stays, so a withdrawal only looks behind the members that leave. A key that's withdrawn
-  // from the reserve stays in its list until then.
+  // A list for each member's key. Each key in reserve is listed behind one member that beats it. It
+  // can't come back while that member stays, so a withdrawal only looks behind the members that
+  // leave. A key that's withdrawn from the reserve stays in its list until then.
   behind: Map<K, List<K>> = Map(),
   withdrawn: Set<K> = Set(),
   // The position of the first member that's offered the next item.
@@ -68,15 +68,17 @@ pub fn ReserveSet.status(self, key: K) -> Status<K> {
 pub fn ReserveSet.insert(edit self, take item: Item) -> Placement<K> {
   key = @key_of(item)
   if @withdrawn.has(key) { return :withdrawn }
-  if @reserve.has(key) or @get(key) is not none { return :repeated }
-  @place(item)
+  if @behind.has(key) or @reserve.has(key) { return :repeated }
+  @place(key, item)
 }
 
 // Withdraws these keys for good, even those that the set has never seen, and brings back the items
 // that nothing in play beats any more.
 pub fn ReserveSet.withdraw(edit self, take keys: List<K>) -> Withdrawal<K> {
-  has_member = keys.any(key => @get(key) is not none)
+  has_member = keys.any(key => @behind.has(key))
+  var waiting = List<K>()
   for key in take keys {
+    join(edit waiting, @behind.swap_remove(key) else [])
     _ = @reserve.swap_remove(key)
     @withdrawn.put(key)
   }
@@ -88,10 +90,8 @@ pub fn ReserveSet.withdraw(edit self, take keys: List<K>) -> Withdrawal<K> {
   var stayed = Set<K>()
   for member in @items { stayed.put(@key_of(member)) }
 
-  for key in left {
-    for waiting in @behind.swap_remove(key) else [] {
-      if @reserve.swap_remove(waiting) is some(item) { _ = @place(item) }
-    }
+  for key in take waiting {
+    if @reserve.swap_remove(key) is some(item) { _ = @place(key, item) }
   }
 
   // One that's placed may be displaced by the next, so only the end tells which came back.
@@ -117,13 +117,14 @@ pub fn ReserveSet.merge(edit self, take other: ReserveSet<Item, K>) fails Differ
 fn ReserveSet.member_keys(self) -> List<K> { @items.map(member => @key_of(member)) }
 
 // Makes an item a member, or lists it behind one that beats it. Its key mustn't be in the set.
-fn ReserveSet.place(edit self, take item: Item) -> Placement<K> {
+fn ReserveSet.place(edit self, take key: K, take item: Item) -> Placement<K> {
   @turn = if @turn + 1 < @items.size { @turn + 1 } else { 0 }
   match challenge_in_turn(edit @items, @turn, @criteria, item) {
     :lost_to(at) => {
-      @list_behind(@key_of(@items[at]), @key_of(item))
-      _ = @reserve.put(@key_of(item), item)
-      :beaten_by(@key_of(@items[at]))
+      member = @key_of(@items[at])
+      if edit @behind.get(member) is some(keys) { keys.push(@key_of(item)) }
+      _ = @reserve.put(key, item)
+      :beaten_by(member)
     }
     :displaced(losers) => {
       displaced = losers.map(loser => @key_of(loser))
@@ -137,7 +138,7 @@ fn ReserveSet.place(edit self, take item: Item) -> Placement<K> {
       }
 
       _ = @behind.put(@key_of(item), beaten)
-      @items.insert(position(@items, @key_of, @key_of(item)), item)
+      @items.insert(position(@items, @key_of, key), item)
       :added(displaced)
     }
   }
@@ -160,14 +161,6 @@ fn challenge_in_turn<Item: Owned>(
 }
 
 const tries_in_turn = 8
-
-fn ReserveSet.list_behind(edit self, take member: K, take key: K) {
-  if edit @behind.get(member) is some(keys) {
-    keys.push(key)
-  } else {
-    _ = @behind.put(member, [key])
-  }
-}
 
 // Moves the shorter list onto the longer, or a run of ever better items would take quadratic time.
 fn join<K>(edit keys: List<K>, take more: List<K>) {
