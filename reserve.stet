@@ -21,6 +21,7 @@ pub type ReserveSet<Item: Owned, K: Key + Ordered + Owned> {
   // The position of the first member that's offered the next item.
   turn: Size = 0,
 }
+  claim every pub method { @has_same_functions(old self) }
 
 // What became of an item that was inserted in a set with a reserve.
 pub type Placement<K> =
@@ -44,16 +45,38 @@ pub fn ReserveSet.new(
   take key_of: fn(Item) -> K,
   take criteria: List<Criterion<Item>>,
 ) -> ReserveSet<Item, K> {
+  claim result.is_valid() == are_consistent(old criteria)
+  claim every key: K { not result.has_in_play(key) and not result.is_withdrawn(key) }
+  claim identical(result.key_of, old key_of) and identical(result.criteria, old criteria)
+
   ReserveSet { key_of, criteria, items: [] }
 }
 
 // Returns the member that has this key, in O(log n) time. It never returns an item in reserve.
-pub fn ReserveSet.get(self, key: K) -> read Item? { find_member(@items, @key_of, key) }
+pub fn ReserveSet.get(self, key: K) -> read Item? {
+  claim terminates
+  claim if result is some(found) { holds(@items, found) and @key_of(found) == key }
+  claim if @is_valid() { (result is not none) == @has_member(key) }
+
+  find_member(@items, @key_of, key)
+}
 
 pub fn ReserveSet.reserve_size(self) -> Size { @reserve.size }
 
 // Says where a key stands. For one in reserve, this takes O(n) comparisons on each criterion.
 pub fn ReserveSet.status(self, key: K) -> Status<K> {
+  claim terminates
+  claim if @is_valid() {
+    match result {
+      :member => @has_member(key)
+      :in_reserve(named) => any item: Item {
+        @key_of(item) == key and @is_in_reserve(item) and @is_beaten_by(item, named)
+      }
+      :withdrawn => @is_withdrawn(key)
+      :unknown => not @has_in_play(key) and not @is_withdrawn(key)
+    }
+  }
+
   if @get(key) is not none { return :member }
   if @withdrawn.has(key) { return :withdrawn }
   item = @reserve.get(key) else return :unknown
@@ -66,6 +89,26 @@ pub fn ReserveSet.status(self, key: K) -> Status<K> {
 
 // Puts an item in play unless its key is known. It takes O(n) comparisons on each criterion.
 pub fn ReserveSet.insert(edit self, take item: Item) -> Placement<K> {
+  spec newcomer = old item
+  spec before = old self
+  spec was_valid = before.is_valid()
+
+  claim terminates
+  claim if was_valid { @is_valid() }
+  claim identical(@withdrawn, before.withdrawn)
+
+  // An item is turned away exactly when its key is known, and then changes nothing.
+  claim (result is :withdrawn) == before.is_withdrawn(@key_of(newcomer))
+  claim if was_valid {
+    (result is :repeated) == before.has_in_play(@key_of(newcomer))
+  }
+
+  claim if result is :withdrawn | :repeated { identical(self, before) }
+
+  // Any other is put in play, nothing is lost, and the report is true.
+  claim if was_valid and result is :added(_) | :beaten_by(_) { @has_gained(before, newcomer) }
+  claim if was_valid { @bears_out(before, newcomer, result) }
+
   key = @key_of(item)
   if @withdrawn.has(key) { return :withdrawn }
   if @behind.has(key) or @reserve.has(key) { return :repeated }
@@ -118,30 +161,157 @@ fn ReserveSet.member_keys(self) -> List<K> { @items.map(member => @key_of(member
 
 // Makes an item a member, or lists it behind one that beats it. Its key mustn't be in the set.
 fn ReserveSet.place(edit self, take key: K, take item: Item) -> Placement<K> {
+  spec newcomer = old item
+  spec before = old self
+  spec is_fair = before.is_tidy()
+    and old key == before.key_of(newcomer)
+    and not before.has_in_play(old key)
+    and not before.is_withdrawn(old key)
+
+  claim @has_same_functions(before) and identical(@withdrawn, before.withdrawn)
+  claim result is :added(_) | :beaten_by(_)
+  claim if is_fair { @is_tidy() }
+  claim if is_fair { @has_gained(before, newcomer) }
+  claim if is_fair { @bears_out(before, newcomer, result) }
+  claim if is_fair {
+    every other: K { not @is_stranded(other) or before.is_stranded(other) }
+  }
+
   @turn = if @turn + 1 < @items.size { @turn + 1 } else { 0 }
   match challenge_in_turn(edit @items, @turn, @criteria, item) {
     :lost_to(at) => {
       member = @key_of(@items[at])
       if edit @behind.get(member) is some(keys) { keys.push(@key_of(item)) }
       _ = @reserve.put(key, item)
+      prove if is_fair {
+        is_listed(@behind, member, old key) and not @is_stranded(old key)
+      }
+
+      prove every m: K {
+        every k: K {
+          if is_listed(before.behind, m, k) { is_listed(@behind, m, k) }
+        }
+      }
+
+      prove if is_fair {
+        every other: K { not @is_stranded(other) or before.is_stranded(other) }
+      }
+
+      prove if is_fair { @is_tidy() }
+      prove if is_fair { @has_gained(before, newcomer) }
       :beaten_by(member)
     }
     :displaced(losers) => {
       displaced = losers.map(loser => @key_of(loser))
 
       // The newcomer beats the losers, and so beats all that was behind them.
-      var beaten = List<K>()
-      for loser in take losers {
-        join(edit beaten, @behind.swap_remove(@key_of(loser)) else [])
-        beaten.push(@key_of(loser))
-        _ = @reserve.put(@key_of(loser), loser)
-      }
-
+      beaten = demote(losers, edit @reserve, edit @behind, @key_of)
       _ = @behind.put(@key_of(item), beaten)
       @items.insert(position(@items, @key_of, key), item)
+      prove if is_fair { holds(@items, newcomer) }
+      prove if is_fair { @bears_out(before, newcomer, :added(displaced)) }
+      prove if is_fair { is_in_key_order(@items, @key_of) }
+      proof if is_fair { leaves_no_loser(@criteria, before.items, @items, newcomer) }
+      prove if is_fair {
+        every k: K {
+          displaced.has(k) == any member in before.items {
+            @key_of(member) == k and beats(@criteria, newcomer, member)
+          }
+        }
+      }
+
+      prove if is_fair {
+        every k: K {
+          @has_member(k) == (k == old key or (before.has_member(k) and not displaced.has(k)))
+        }
+      }
+
+      prove if is_fair {
+        every k: K {
+          @reserve.has(k) == (before.reserve.has(k) or displaced.has(k))
+        }
+      }
+
+      prove if is_fair { @is_tidy() }
+      prove if is_fair {
+        every x: Item {
+          @is_in_reserve(x)
+            == (before.is_in_reserve(x)
+              or (holds(before.items, x) and beats(@criteria, newcomer, x)))
+        }
+      }
+
+      prove if is_fair { @has_gained(before, newcomer) }
+      prove if is_fair {
+        every member in before.items {
+          if beats(@criteria, newcomer, member) {
+            is_listed(@behind, old key, @key_of(member))
+          } else {
+            holds(@items, member)
+          }
+        }
+      }
+
+      prove if is_fair {
+        every member in before.items {
+          every k: K {
+            if is_listed(before.behind, @key_of(member), k) {
+              is_listed(
+                @behind,
+                if beats(@criteria, newcomer, member) { old key } else { @key_of(member) },
+                k,
+              )
+            }
+          }
+        }
+      }
+
+      prove if is_fair {
+        every other: K {
+          if displaced.has(other) { not @is_stranded(other) }
+        }
+      }
+
+      prove if is_fair {
+        every other: K {
+          displaced.has(other) or identical(@reserve.get(other), before.reserve.get(other))
+        }
+      }
+
+      prove if is_fair {
+        every other: K { not @is_stranded(other) or before.is_stranded(other) }
+      }
+
       :added(displaced)
     }
   }
+}
+
+// Moves former members to the reserve. Returns their keys, and those that were listed behind them.
+fn demote<Item: Owned, K: Key + Ordered + Owned>(
+  take losers: List<Item>,
+  edit reserve: Map<K, Item>,
+  edit behind: Map<K, List<K>>,
+  key_of: fn(Item) -> K,
+) -> List<K> {
+  spec all = old losers
+
+  claim has_taken_lists(old behind, behind, all.map(key_of), result)
+  claim every loser in all { result.has(key_of(loser)) }
+  claim has_stored(old reserve, reserve, all, key_of)
+
+  var beaten = List<K>()
+  for at, loser in take losers {
+    invariant has_taken_lists(old behind, behind, all[..at].map(key_of), beaten)
+    invariant every done in all[..at] { beaten.has(key_of(done)) }
+    invariant has_stored(old reserve, reserve, all[..at], key_of)
+
+    join(edit beaten, behind.swap_remove(key_of(loser)) else [])
+    beaten.push(key_of(loser))
+    _ = reserve.put(key_of(loser), loser)
+  }
+
+  beaten
 }
 
 // A scan from the start would list most of the reserve behind the member with the lowest key, and
@@ -153,6 +323,23 @@ fn challenge_in_turn<Item: Owned>(
   criteria: [Criterion<Item>],
   newcomer: Item,
 ) -> Outcome<Item> {
+  spec before = old members
+
+  // These are the claims of `challenge`.
+  claim if result is :lost_to(at) { at < members.size }
+  claim if result is :lost_to(_) { identical(members, before) }
+  claim if are_consistent(criteria) and result is :lost_to(at) {
+    beats(criteria, members[at], newcomer)
+  }
+
+  claim if are_consistent(criteria)
+      and has_no_loser(criteria, before)
+      and result is :displaced(losers) {
+    is_unbeaten(criteria, newcomer, before)
+      and identical(losers, before.filter(member => beats(criteria, newcomer, member)))
+      and identical(members, before.filter(member => not beats(criteria, newcomer, member)))
+  }
+
   for at in turn..min(turn + tries_in_turn, members.size) {
     if winner(criteria, members[at], newcomer) == :first { return :lost_to(at) }
   }
@@ -163,7 +350,11 @@ fn challenge_in_turn<Item: Owned>(
 const tries_in_turn = 8
 
 // Moves the shorter list onto the longer, or a run of ever better items would take quadratic time.
-fn join<K>(edit keys: List<K>, take more: List<K>) {
+fn join<K: Equal>(edit keys: List<K>, take more: List<K>) {
+  claim every key: K {
+    keys.has(key) == ((old keys).has(key) or (old more).has(key))
+  }
+
   if more.size > keys.size { swap(edit keys, edit more) }
   keys.append(more)
 }

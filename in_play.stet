@@ -1,0 +1,140 @@
+// The claims on a set with a reserve are written in terms of these definitions, which are never
+// compiled.
+
+part of pareto
+
+pub spec fn ReserveSet.is_in_play(self, item: Item) -> Bool {
+  holds(@items, item) or @is_in_reserve(item)
+}
+
+pub spec fn ReserveSet.is_in_reserve(self, item: Item) -> Bool {
+  @reserve.get(@key_of(item)) is some(kept) and identical(kept, item)
+}
+
+pub spec fn ReserveSet.is_withdrawn(self, key: K) -> Bool { @withdrawn.has(key) }
+
+pub spec fn ReserveSet.has_member(self, key: K) -> Bool { has_key(@items, @key_of, key) }
+
+pub spec fn ReserveSet.has_in_play(self, key: K) -> Bool { @has_member(key) or @reserve.has(key) }
+
+// The member with this key beats the item.
+pub spec fn ReserveSet.is_beaten_by(self, item: Item, key: K) -> Bool {
+  any member in @items { @key_of(member) == key and beats(@criteria, member, item) }
+}
+
+pub spec fn ReserveSet.has_same_functions(self, other: ReserveSet<Item, K>) -> Bool {
+  identical(@key_of, other.key_of) and identical(@criteria, other.criteria)
+}
+
+// What's in play is what was before, and the newcomer.
+pub spec fn ReserveSet.has_gained(self, before: ReserveSet<Item, K>, newcomer: Item) -> Bool {
+  every x: Item {
+    @is_in_play(x) == (before.is_in_play(x) or identical(x, newcomer))
+  }
+}
+
+// An insertion's report is true. It names a member that beats the newcomer, or else the newcomer is
+// a member, and it lists exactly those that no longer are.
+pub spec fn ReserveSet.bears_out(
+  self,
+  before: ReserveSet<Item, K>,
+  newcomer: Item,
+  report: Placement<K>,
+) -> Bool {
+  match report {
+    :added(displaced) => displaced
+        == before.items.filter(member => beats(@criteria, newcomer, member)).map(x => @key_of(x))
+      and every x: Item {
+        holds(@items, x)
+          == (identical(x, newcomer)
+            or (holds(before.items, x) and not beats(@criteria, newcomer, x)))
+      }
+    :beaten_by(named) => identical(@items, before.items) and @is_beaten_by(newcomer, named)
+    :repeated | :withdrawn => identical(@items, before.items)
+  }
+}
+
+// Every call keeps this true.
+pub spec fn ReserveSet.is_valid(self) -> Bool {
+  @is_tidy() and every key: K { not @is_stranded(key) }
+}
+
+// The members are as a plain set's would be, and have a list each. No key is in two places.
+pub spec fn ReserveSet.is_tidy(self) -> Bool {
+  are_consistent(@criteria)
+    and is_in_key_order(@items, @key_of)
+    and has_no_loser(@criteria, @items)
+    and (every key: K { @behind.has(key) == @has_member(key) })
+    and (every key: K { not (@withdrawn.has(key) and @has_in_play(key)) })
+    and every key: K {
+      if @reserve.get(key) is some(item) { @key_of(item) == key and not @behind.has(key) }
+    }
+}
+
+// The key is in reserve, but isn't listed behind a member that beats it. That's only so in the
+// middle of a withdrawal.
+pub spec fn ReserveSet.is_stranded(self, key: K) -> Bool {
+  @reserve.get(key) is some(item) and not any member in @items {
+    beats(@criteria, member, item) and is_listed(@behind, @key_of(member), key)
+  }
+}
+
+pub spec fn is_listed<K: Key>(behind: Map<K, List<K>>, member: K, key: K) -> Bool {
+  behind.get(member) is some(keys) and keys.has(key)
+}
+
+pub spec fn has_key<Item, K: Equal>(items: [Item], key_of: fn(Item) -> K, key: K) -> Bool {
+  any item in items { key_of(item) == key }
+}
+
+// These members' lists are gone, and all that they listed is in `taken`. The others are as they
+// were.
+spec fn has_taken_lists<K: Key>(
+  before: Map<K, List<K>>,
+  after: Map<K, List<K>>,
+  members: [K],
+  taken: [K],
+) -> Bool {
+  (every member: K {
+    after.has(member) == (before.has(member) and not members.has(member))
+  })
+    and every member: K {
+      every key: K {
+        if is_listed(before, member, key) {
+          if members.has(member) { taken.has(key) } else { is_listed(after, member, key) }
+        }
+      }
+    }
+}
+
+// Each of these items' keys now has one of them, and every other key has what it had.
+spec fn has_stored<Item, K: Key>(
+  before: Map<K, Item>,
+  after: Map<K, Item>,
+  items: [Item],
+  key_of: fn(Item) -> K,
+) -> Bool {
+  every key: K {
+    if has_key(items, key_of, key) {
+      after.get(key) is some(item) and holds(items, item) and key_of(item) == key
+    } else {
+      identical(after.get(key), before.get(key))
+    }
+  }
+}
+
+// No member beats another once an unbeaten newcomer has displaced those that it beats.
+proof fn leaves_no_loser<Item>(
+  criteria: [Criterion<Item>],
+  before: [Item],
+  after: [Item],
+  newcomer: Item,
+) {
+  require are_consistent(criteria), has_no_loser(criteria, before)
+  require is_unbeaten(criteria, newcomer, before)
+  require every x in after {
+    identical(x, newcomer) or (holds(before, x) and not beats(criteria, newcomer, x))
+  }
+
+  claim has_no_loser(criteria, after)
+}
