@@ -54,6 +54,24 @@ pub spec fn ReserveSet.bears_out(
   }
 }
 
+// These keys are in order, and are exactly those of the first set's members that aren't the
+// second's.
+pub spec fn lists_members_lost<Item: Owned, K: Key + Ordered + Owned>(
+  keys: [K],
+  first: ReserveSet<Item, K>,
+  second: ReserveSet<Item, K>,
+) -> Bool {
+  is_rising(keys) and every key: K {
+    keys.has(key) == (first.has_member(key) and not second.has_member(key))
+  }
+}
+
+pub spec fn is_rising<K: Ordered>(keys: [K]) -> Bool {
+  every j in 0..keys.size {
+    every i in 0..j { keys[i] < keys[j] }
+  }
+}
+
 // Every call keeps this true.
 pub spec fn ReserveSet.is_valid(self) -> Bool {
   @is_tidy() and every key: K { not @is_stranded(key) }
@@ -85,6 +103,46 @@ pub spec fn is_listed<K: Key>(behind: Map<K, List<K>>, member: K, key: K) -> Boo
 
 pub spec fn has_key<Item, K: Equal>(items: [Item], key_of: fn(Item) -> K, key: K) -> Bool {
   any item in items { key_of(item) == key }
+}
+
+// The members are exactly what comparing every pair of the items in play would leave.
+pub proof fn members_are_the_unbeaten<Item: Owned, K: Key + Ordered + Owned>(
+  set: ReserveSet<Item, K>,
+) {
+  require set.is_valid()
+
+  claim every x: Item {
+    holds(set.items, x)
+      == (set.is_in_play(x) and every rival: Item {
+        not (set.is_in_play(rival) and beats(set.criteria, rival, x))
+      })
+  }
+
+  prove every x: Item {
+    if set.is_in_reserve(x) {
+      not set.is_stranded(set.key_of(x)) and not is_unbeaten(set.criteria, x, set.items)
+    }
+  }
+}
+
+// These keys are withdrawn, and have left the reserve. All that was behind them is in `waiting`.
+spec fn ReserveSet.has_struck_out(
+  self,
+  before: ReserveSet<Item, K>,
+  keys: [K],
+  waiting: [K],
+) -> Bool {
+  has_taken_lists(before.behind, @behind, keys, waiting)
+    and (every key: K {
+      @withdrawn.has(key) == (before.withdrawn.has(key) or keys.has(key))
+    })
+    and every key: K {
+      if keys.has(key) {
+        not @reserve.has(key)
+      } else {
+        identical(@reserve.get(key), before.reserve.get(key))
+      }
+    }
 }
 
 // These members' lists are gone, and all that they listed is in `taken`. The others are as they

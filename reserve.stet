@@ -118,14 +118,29 @@ pub fn ReserveSet.insert(edit self, take item: Item) -> Placement<K> {
 // Withdraws these keys for good, even those that the set has never seen, and brings back the items
 // that nothing in play beats any more.
 pub fn ReserveSet.withdraw(edit self, take keys: List<K>) -> Withdrawal<K> {
-  has_member = keys.any(key => @behind.has(key))
-  var waiting = List<K>()
-  for key in take keys {
-    join(edit waiting, @behind.swap_remove(key) else [])
-    _ = @reserve.swap_remove(key)
-    @withdrawn.put(key)
+  spec before = old self
+  spec was_valid = before.is_valid()
+
+  claim terminates
+  claim if was_valid { @is_valid() }
+
+  // Just these keys are withdrawn, and no other item is lost.
+  claim every key: K {
+    @is_withdrawn(key) == (before.is_withdrawn(key) or (old keys).has(key))
   }
 
+  claim if was_valid {
+    every x: Item {
+      @is_in_play(x) == (before.is_in_play(x) and not @is_withdrawn(@key_of(x)))
+    }
+  }
+
+  // The report says exactly who left and who came back.
+  claim if was_valid { lists_members_lost(result.left, before, self) }
+  claim if was_valid { lists_members_lost(result.came_back, self, before) }
+
+  has_member = keys.any(key => @behind.has(key))
+  waiting = @strike_out(keys)
   if not has_member { return Withdrawal { left: [], came_back: [] } }
 
   left = @member_keys().into_filtered(key => @withdrawn.has(key))
@@ -133,8 +148,37 @@ pub fn ReserveSet.withdraw(edit self, take keys: List<K>) -> Withdrawal<K> {
   var stayed = Set<K>()
   for member in @items { stayed.put(@key_of(member)) }
 
-  for key in take waiting {
-    if @reserve.swap_remove(key) is some(item) { _ = @place(key, item) }
+  prove every key: K { stayed.has(key) == @has_member(key) }
+  prove every key: K {
+    @has_member(key) == (before.has_member(key) and not @is_withdrawn(key))
+  }
+
+  prove if was_valid { @is_tidy() }
+  prove if was_valid {
+    every key: K { not @is_stranded(key) or waiting.has(key) }
+  }
+
+  prove if was_valid {
+    every x: Item {
+      @is_in_play(x) == (before.is_in_play(x) and not @is_withdrawn(@key_of(x)))
+    }
+  }
+
+  spec kept = @items
+  @place_again(waiting)
+  proof if was_valid {
+    members_are_the_unbeaten(before)
+    members_are_the_unbeaten(self)
+  }
+
+  prove if was_valid {
+    every member in kept { holds(@items, member) }
+  }
+
+  prove if was_valid {
+    every key: K {
+      stayed.has(key) == (before.has_member(key) and @has_member(key))
+    }
   }
 
   // One that's placed may be displaced by the next, so only the end tells which came back.
@@ -157,7 +201,64 @@ pub fn ReserveSet.merge(edit self, take other: ReserveSet<Item, K>) fails Differ
   for (_, item) in take (take other.reserve).into_list() { _ = @insert(item) }
 }
 
-fn ReserveSet.member_keys(self) -> List<K> { @items.map(member => @key_of(member)) }
+fn ReserveSet.member_keys(self) -> List<K> {
+  claim every key: K { result.has(key) == @has_member(key) }
+  claim if is_in_key_order(@items, @key_of) { is_rising(result) }
+
+  @items.map(member => @key_of(member))
+}
+
+// Withdraws the keys from all but the list of members. Returns those that were listed behind them.
+fn ReserveSet.strike_out(edit self, take keys: List<K>) -> List<K> {
+  claim @has_same_functions(old self) and identical(@items, old @items)
+  claim @has_struck_out(old self, old keys, result)
+
+  var waiting = List<K>()
+  for at, key in take keys {
+    invariant @has_struck_out(old self, (old keys)[..at], waiting)
+
+    join(edit waiting, @behind.swap_remove(key) else [])
+    _ = @reserve.swap_remove(key)
+    @withdrawn.put(key)
+  }
+
+  waiting
+}
+
+// Finds a new place for each of these keys that's still in reserve.
+fn ReserveSet.place_again(edit self, take keys: List<K>) {
+  spec before = old self
+  spec is_fair = before.is_tidy()
+    and every key: K { not before.is_stranded(key) or (old keys).has(key) }
+
+  claim @has_same_functions(before) and identical(@withdrawn, before.withdrawn)
+  claim if is_fair { @is_valid() }
+  claim if is_fair {
+    every x: Item { @is_in_play(x) == before.is_in_play(x) }
+  }
+
+  for at, key in take keys {
+    invariant @has_same_functions(before) and identical(@withdrawn, before.withdrawn)
+    invariant if is_fair { @is_tidy() }
+    invariant if is_fair {
+      every k: K { not @is_stranded(k) or (old keys)[at..].has(k) }
+    }
+
+    invariant if is_fair {
+      every x: Item { @is_in_play(x) == before.is_in_play(x) }
+    }
+
+    spec start = self
+    item = @reserve.swap_remove(key) else continue
+    prove if is_fair { @is_tidy() }
+    prove if is_fair {
+      every k: K { not @is_stranded(k) or (k != key and start.is_stranded(k)) }
+    }
+
+    prove if is_fair { start.has_gained(self, item) }
+    _ = @place(key, item)
+  }
+}
 
 // Makes an item a member, or lists it behind one that beats it. Its key mustn't be in the set.
 fn ReserveSet.place(edit self, take key: K, take item: Item) -> Placement<K> {
