@@ -26,6 +26,10 @@ pub spec fn ReserveSet.has_same_functions(self, other: ReserveSet<Item, K>) -> B
   identical(@key_of, other.key_of) and identical(@criteria, other.criteria)
 }
 
+pub spec fn ReserveSet.as_plain(self) -> ParetoSet<Item, K> {
+  ParetoSet { key_of: @key_of, criteria: @criteria, items: @items }
+}
+
 // What's in play is what was before, and the newcomer.
 pub spec fn ReserveSet.has_gained(self, before: ReserveSet<Item, K>, newcomer: Item) -> Bool {
   every x: Item {
@@ -122,6 +126,34 @@ pub proof fn members_are_the_unbeaten<Item: Owned, K: Key + Ordered + Owned>(
     if set.is_in_reserve(x) {
       not set.is_stranded(set.key_of(x)) and not is_unbeaten(set.criteria, x, set.items)
     }
+  }
+}
+
+// A key is in play exactly when an item with that key is, and then only one is.
+proof fn keys_are_unique<Item: Owned, K: Key + Ordered + Owned>(set: ReserveSet<Item, K>) {
+  require set.is_valid()
+
+  claim every key: K {
+    set.has_in_play(key) == any x: Item { set.is_in_play(x) and set.key_of(x) == key }
+  }
+
+  claim every x: Item {
+    every y: Item {
+      if set.is_in_play(x) and set.is_in_play(y) and set.key_of(x) == set.key_of(y) {
+        identical(x, y)
+      }
+    }
+  }
+}
+
+// What's in play is what was before, and those of these items whose keys were unknown.
+spec fn ReserveSet.has_gained_all(self, before: ReserveSet<Item, K>, items: [Item]) -> Bool {
+  every x: Item {
+    @is_in_play(x)
+      == (before.is_in_play(x)
+        or (holds(items, x)
+          and not before.has_in_play(@key_of(x))
+          and not @is_withdrawn(@key_of(x))))
   }
 }
 

@@ -189,6 +189,41 @@ pub fn ReserveSet.withdraw(edit self, take keys: List<K>) -> Withdrawal<K> {
 // Leaves the set as if it had been given the other set's insertions and withdrawals too. It takes
 // about as long as making those calls.
 pub fn ReserveSet.merge(edit self, take other: ReserveSet<Item, K>) fails DifferentFunctions {
+  spec before = old self
+  spec given = old other
+  spec was_valid = before.is_valid()
+  spec is_fair = was_valid and given.is_valid() and before.has_same_functions(given)
+
+  claim terminates
+  claim if was_valid { @is_valid() }
+
+  // It's refused exactly when a merge of plain sets with these members would be.
+  claim if before.has_same_functions(given) { succeeds }
+  claim if succeeds { before.as_plain().looks_like(given.as_plain()) }
+  claim if was_valid and given.is_valid() {
+    succeeds
+      == (before.as_plain().looks_like(given.as_plain())
+        and before.as_plain().acts_like(given.as_plain()))
+  }
+
+  claim if fails { identical(self, before) }
+
+  // Either side's withdrawal wins. The rest stays in play, unless its key is a repeat.
+  claim if succeeds {
+    every key: K {
+      @is_withdrawn(key) == (before.is_withdrawn(key) or given.is_withdrawn(key))
+    }
+  }
+
+  claim if is_fair {
+    every x: Item {
+      @is_in_play(x)
+        == (not @is_withdrawn(@key_of(x))
+          and (before.is_in_play(x)
+            or (given.is_in_play(x) and not before.has_in_play(@key_of(x)))))
+    }
+  }
+
   // The members are lent to plain sets, so that the functions get the very same checks.
   ours = ParetoSet { key_of: @key_of, criteria: @criteria, items: @items.take() }
   theirs = ParetoSet { key_of: other.key_of, criteria: other.criteria, items: take other.items }
@@ -197,8 +232,63 @@ pub fn ReserveSet.merge(edit self, take other: ReserveSet<Item, K>) fails Differ
   if not is_match { fail DifferentFunctions {} }
 
   _ = @withdraw((take other.withdrawn).into_list())
-  for item in take theirs.items { _ = @insert(item) }
-  for (_, item) in take (take other.reserve).into_list() { _ = @insert(item) }
+  spec start = self
+  prove every key: K {
+    @is_withdrawn(key) == (before.is_withdrawn(key) or given.is_withdrawn(key))
+  }
+
+  var incoming = take theirs.items
+  spec entries = given.reserve.entry_list()
+  for at, (_, item) in take (take other.reserve).into_list() {
+    invariant every x: Item {
+      holds(incoming, x)
+        == (holds(given.items, x) or any entry in entries[..at] { identical(entry.value, x) })
+    }
+
+    incoming.push(item)
+  }
+
+  prove if is_fair {
+    every x: Item { holds(incoming, x) == given.is_in_play(x) }
+  }
+
+  proof if is_fair {
+    keys_are_unique(given)
+    keys_are_unique(before)
+    keys_are_unique(start)
+  }
+
+  prove if is_fair { keys_agree(incoming, incoming, @key_of) }
+  prove if is_fair {
+    every key: K {
+      @has_in_play(key) == (before.has_in_play(key) and not @is_withdrawn(key))
+    }
+  }
+
+  @insert_all(incoming)
+}
+
+fn ReserveSet.insert_all(edit self, take items: List<Item>) {
+  spec before = old self
+  spec all = old items
+  spec is_fair = before.is_valid() and keys_agree(all, all, before.key_of)
+
+  claim @has_same_functions(before) and identical(@withdrawn, before.withdrawn)
+  claim if before.is_valid() { @is_valid() }
+  claim if is_fair { @has_gained_all(before, all) }
+
+  for at, item in take items {
+    invariant @has_same_functions(before) and identical(@withdrawn, before.withdrawn)
+    invariant if before.is_valid() { @is_valid() }
+    invariant if is_fair { @has_gained_all(before, all[..at]) }
+
+    proof if is_fair {
+      keys_are_unique(before)
+      keys_are_unique(self)
+    }
+
+    _ = @insert(item)
+  }
 }
 
 fn ReserveSet.member_keys(self) -> List<K> {
