@@ -1,7 +1,8 @@
 // The laws that span several calls. Each is proved of the real calls, for any key function and any
 // consistent criteria, with Ints standing for the items and their keys. Users can't import this.
 import ./pareto {
-  Comparison, ParetoSet, beats, holds, is_unbeaten, keys_agree, prefer_higher, prefer_lower,
+  Comparison, Criterion, ParetoSet, ReserveSet, are_consistent, beats, holds, is_unbeaten,
+  keys_agree, members_are_the_unbeaten, prefer_higher, prefer_lower,
 }
 
 pub type Best = ParetoSet<Int, Int>
@@ -236,4 +237,116 @@ proof fn same_best(a: Best, b: Best, items: [Int]) {
   claim identical(a, b)
 
   same_members(a, b)
+}
+
+// The laws of a set with a reserve. A new set stands for no calls, and each call adds just itself
+// to what a set stands for. So however a set was built, `history_decides_members` applies to it.
+
+pub type Reserved = ReserveSet<Int, Int>
+
+// The set has in play just what was inserted and not withdrawn, and has withdrawn just these keys.
+pub spec fn stands_for(set: Reserved, inserted: [Int], withdrawn: [Int]) -> Bool {
+  set.is_valid()
+    and (every key: Int { set.is_withdrawn(key) == withdrawn.has(key) })
+    and every x: Int {
+      set.is_in_play(x) == (inserted.has(x) and not withdrawn.has(set.key_of(x)))
+    }
+}
+
+pub fn after_nothing(take key_of: fn(Int) -> Int, take criteria: List<Criterion<Int>>) -> Reserved {
+  claim if are_consistent(old criteria) { stands_for(result, [], []) }
+
+  ReserveSet.new(key_of, criteria)
+}
+
+pub fn after_insertion(edit set: Reserved, inserted: [Int], withdrawn: [Int], item: Int) {
+  proved require stands_for(set, inserted, withdrawn) and keys_agree(inserted, [item], set.key_of)
+  claim stands_for(set, inserted + [item], withdrawn)
+
+  _ = set.insert(item)
+}
+
+pub fn after_withdrawal(edit set: Reserved, inserted: [Int], withdrawn: [Int], keys: List<Int>) {
+  proved require stands_for(set, inserted, withdrawn)
+  claim stands_for(set, inserted, withdrawn + keys)
+
+  _ = set.withdraw(keys)
+}
+
+pub fn after_merge(
+  edit set: Reserved,
+  inserted: [Int],
+  withdrawn: [Int],
+  other: Reserved,
+  other_inserted: [Int],
+  other_withdrawn: [Int],
+) {
+  proved require stands_for(set, inserted, withdrawn)
+    and stands_for(other, other_inserted, other_withdrawn)
+  proved require set.has_same_functions(other) and keys_agree(inserted, other_inserted, set.key_of)
+  claim succeeds and stands_for(set, inserted + other_inserted, withdrawn + other_withdrawn)
+
+  set.merge(other)
+}
+
+// The members are exactly what comparing every pair of the items in play would leave, and each
+// other item in play is in reserve. This only asks what the lists have, so their order and repeats
+// don't matter.
+pub proof fn history_decides_members(set: Reserved, inserted: [Int], withdrawn: [Int]) {
+  require stands_for(set, inserted, withdrawn)
+
+  spec in_play = inserted.filter(x => not withdrawn.has(set.key_of(x)))
+
+  claim every x: Int {
+    holds(set.items, x) == (in_play.has(x) and is_unbeaten(set.criteria, x, in_play))
+  }
+
+  claim every x: Int {
+    set.is_in_reserve(x) == (in_play.has(x) and not holds(set.items, x))
+  }
+
+  members_are_the_unbeaten(set)
+}
+
+// This one starts from a new set, assumes nothing, and is stated in the scores alone. Cancellations
+// never leave a customer with an offer that's gone, or without one that's as good as the best
+// that's left.
+pub fn best_offers_left(
+  prices: [F64],
+  ratings: [F64],
+  offers: [Int],
+  canceled: List<Int>,
+) -> List<Int> {
+  claim every kept in result { offers.has(kept) and not canceled.has(kept) }
+  claim every kept in result {
+    every offer in offers {
+      canceled.has(offer) or not is_better_offer(prices, ratings, offer, kept)
+    }
+  }
+
+  claim every offer in offers {
+    canceled.has(offer)
+      or result.has(offer)
+      or any kept in result { is_better_offer(prices, ratings, kept, offer) }
+  }
+
+  var set = ReserveSet.new(itself, [by_price(_, _, prices), by_rating(_, _, ratings)])
+  spec empty = set
+  prove empty.is_valid()
+  prove every a: Int {
+    every b: Int {
+      beats(empty.criteria, a, b) == is_better_offer(prices, ratings, a, b)
+    }
+  }
+
+  for at, offer in offers {
+    invariant set.has_same_functions(empty) and stands_for(set, offers[..at], [])
+
+    _ = set.insert(offer)
+  }
+
+  _ = set.withdraw(canceled)
+  prove stands_for(set, offers, canceled)
+  proof members_are_the_unbeaten(set)
+  set.items
 }
