@@ -1,6 +1,6 @@
 // A journey planner that weighs fare against duration. Two searches run apart, and then combine
-// what they found.
-import pareto { Comparison, ParetoSet, prefer_lower }
+// what they found. Then a planner that keeps a reserve copes with a cancellation.
+import pareto { Comparison, ParetoSet, ReserveSet, prefer_lower }
 
 data Journey { name: Text, fare: Int, minutes: Int }
 
@@ -22,6 +22,20 @@ fn search(journeys: [Journey]) -> ParetoSet<Journey, Text> {
   best
 }
 
+fn cancel_the_express() {
+  var planned = ReserveSet.new(name_of, [by_fare, by_duration])
+  _ = planned.insert(Journey { name: "express", fare: 60, minutes: 90 })
+  _ = planned.insert(Journey { name: "taxi", fare: 200, minutes: 180 })
+
+  var by_road = ReserveSet.new(name_of, [by_fare, by_duration])
+  _ = by_road.insert(Journey { name: "hire car", fare: 80, minutes: 170 })
+  planned.merge(by_road)
+
+  report = planned.withdraw(["express"])
+  Console.print("\nCancelling the express brings back: {report.came_back.join(", ")}")
+  if planned.status("taxi") is :in_reserve(name) { Console.print("taxi is still beaten by {name}") }
+}
+
 fn main() {
   var best = search([
     Journey { name: "bus", fare: 15, minutes: 300 },
@@ -40,4 +54,6 @@ fn main() {
   for journey in best.items.sorted_by(journey => journey.fare) {
     Console.print("  {journey.name}: ${journey.fare}, {journey.minutes} minutes")
   }
+
+  cancel_the_express()
 }
