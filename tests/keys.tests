@@ -1,6 +1,6 @@
 // The proofs use Ints as keys. Other types matter because a merge sorts by key, which std does in
 // its own way for each type and size, and `get` then has to find the members with `<`.
-import pareto { ParetoSet }
+import pareto { ParetoSet, ReserveSet, Withdrawal, prefer_lower }
 
 fn itself<K: Copy + Owned>(key: K) -> K { key }
 
@@ -17,6 +17,18 @@ fn check_merge<K: Key + Ordered + Owned + Copy>(keys: [K]) {
   expect set.items.size == Set.of(keys).size
   expect every at in 1..set.items.size { set.items[at - 1] < set.items[at] }
   expect keys.all(key => set.get(key) is some(found) and found == key)
+  check_withdrawal(keys, set.items)
+}
+
+// A set with a reserve also hashes its keys.
+fn check_withdrawal<K: Key + Ordered + Owned + Copy>(keys: [K], in_order: [K]) {
+  var set = ReserveSet<K, K>.new(itself, [prefer_lower])
+  for key in keys { _ = set.insert(key) }
+  for at, key in in_order {
+    expect set.reserve_size() == in_order.size - at - 1
+    next = in_order[at + 1..].first_items(1)
+    expect set.withdraw([key]) == Withdrawal { left: [key], came_back: next }
+  }
 }
 
 data Stop { line: Text, platform: i8 }
