@@ -41,3 +41,5 @@ For a set with a reserve, where an item is *in play* from its insertion until it
 - If two sets that are merged have different items under one key, the other set's is a repeat.
 - A merge of sets with reserves tries the functions on the members alone. If it goes ahead, it keys
   and judges the other's reserve by this set's functions.
+- If comparisons are inconsistent, an item may be in reserve though no member beats it. `status`
+  mustn't panic (rule 7), so it then names the item itself.

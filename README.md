@@ -2,7 +2,8 @@
 A Stet package that keeps the best trade-offs among items with several goals, such as a journey's
 fare and duration. One item *beats* another if it's at least as good on every criterion and better
 on one. A `ParetoSet` holds exactly the items that nothing it was given beats, whatever order they
-came in.
+came in. A `ReserveSet` also keeps the beaten items, so that they can come back when others are
+[withdrawn](#withdrawing-items).
 
 Add it to your project with `stet add PATH/TO/THIS/FOLDER local/pareto`, and then:
 
@@ -67,6 +68,43 @@ give the same answers about the members of both sets. Functions that pass these 
 elsewhere aren't noticed, and the merge goes ahead by this set's. It may then lack an item that the
 other set discarded, so make the sets that you'll merge in one place.
 
+## Withdrawing items
+To be able to withdraw items, make a `ReserveSet`. An item is *in play* from its insertion until its
+key is withdrawn. The members are the items in play that nothing in play beats, and the rest wait in
+reserve. With the journeys and functions above:
+
+```stet
+import local/pareto { ReserveSet, Withdrawal }
+
+test "the coach comes back when the train is cancelled" {
+  coach = Journey { name: "coach", fare: 25, minutes: 240 }
+  train = Journey { name: "train", fare: 25, minutes: 120 }
+
+  var best = ReserveSet.new(name_of, [by_fare, by_duration])
+  expect best.insert(coach) == :added([])
+  expect best.insert(train) == :added(["coach"])
+  expect best.status("coach") == :in_reserve("train")
+
+  expect best.withdraw(["train"]) == Withdrawal { left: ["train"], came_back: ["coach"] }
+  expect best.items == [coach]
+  expect best.insert(train) == :withdrawn
+}
+```
+
+| Call | What it does |
+|-|-|
+| `ReserveSet.new(key_of, criteria)` | Makes an empty set with a reserve. |
+| `set.insert(item)` | Returns `:added(keys)` with the keys of the members that it sent to the reserve, or `:beaten_by(key)` if the item went there itself. It changes nothing, and returns `:repeated`, if the item's key is in play, or `:withdrawn` if it has been withdrawn. |
+| `set.withdraw(keys)` | Withdraws the keys for good, even those that the set has never seen. Returns the keys of the members that `left`, and of the items that `came_back`, each in order. |
+| `set.status(key)` | Returns `:member`, `:in_reserve(key)` with the key of a member that beats it, `:withdrawn` or `:unknown`. |
+| `set.reserve_size()` | Counts the items in reserve. |
+| `set.merge(other)` | Leaves the set as if it had been given the other's insertions and withdrawals too, so either side's withdrawal wins. It fails as a plain merge does. |
+| `set.items`, `set.get(key)` | The same as a plain set's. They never show the reserve. |
+
+A journey with a new fare needs a new key. Reports only give keys, so items needn't be copyable, and
+a withdrawn item is dropped. A program that merges a `ParetoSet` and a `ReserveSet`, in either
+direction, doesn't compile.
+
 ## Speed
 An insertion may scan all n members, and a merge may compare each member of one set with each of the
 other. For each criterion, a merge also sorts the other set's members, or both sets' if the criterion
@@ -74,8 +112,26 @@ stores a NaN. `get` is a binary search. In the worst case, where two criteria co
 item is kept, inserting 20,000 items took 1 s, and merging two such sets under 2 s. With 100,000
 items, those took 24 s and 48 s. test/large.stet measures this.
 
+**A `ReserveSet`'s memory grows with every item and every withdrawn key,** and a key that's
+withdrawn is never forgotten. 500,000 items of three Ints took about 26 MB.
+
+It lists each item in reserve behind one member that beats it, and a withdrawal only looks again at
+the items behind the members that leave. So withdrawing a member that alone beats most of the
+reserve can take as long as filling the set. `status` may scan the members, and a merge takes about
+as long as making the other set's calls again. test/heavy_use.stet measures 500,000 items on two
+criteria, with Int keys in no order, of which 2,000 are members:
+
+| Members that beat each other item | Fill a plain set | Fill one with a reserve | Withdraw a member, on average |
+|-|-:|-:|-:|
+| About 10 | 670 ms | 720 ms | 1.2 ms |
+| About 800 | 28 ms | 57 ms | 0.15 ms |
+| Nearly all | 21 ms | 46 ms | 0.08 ms |
+
+With Text keys, filling took up to three times as long as for a plain set.
+
 ## What's proved
-Given unique keys, consistent comparisons and the same functions for sets that are merged:
+Of a plain set, given unique keys, consistent comparisons and the same functions for sets that are
+merged:
 - After any insertions, the set holds exactly the items that comparing every pair would leave, each
   once and in order of key. So ties are all kept, and the order and any repeats make no difference.
 - A beaten or repeated item changes nothing.
@@ -85,24 +141,41 @@ Given unique keys, consistent comparisons and the same functions for sets that a
   one search of all their items would.
 - `get` finds the member with a key, if there is one.
 
-If two sets' functions may differ, given consistent comparisons and keys unique across both sets:
+If two plain sets' functions may differ, given consistent comparisons and keys unique across both sets:
 - A merge is refused, and leaves this set as it was, if the numbers of criteria differ, or if two
   functions disagree about the other set's members. It's also refused if two functions are unequal,
   unless both store a NaN, have the same name and agree about the members of both sets.
 - A merge that goes ahead leaves exactly the members of either set that no member of either beats,
   by this set's criteria.
 
+Of a set with a reserve, given consistent comparisons:
+- The members are exactly what comparing every pair of the items in play would leave, each once and
+  in order of key. `get` finds a member, and nothing else.
+- An insertion is turned away, and changes nothing, exactly when its key is in play or withdrawn.
+  Otherwise it puts the item in play, and takes none out. It lists exactly the members that it
+  displaced, or names a member that beats it.
+- A withdrawal takes just its keys out of play, and lists exactly who left and who came back, each
+  in order of key. A withdrawn key is never in play again.
+- `status` gives the right answer, and for an item in reserve names a present member that beats it.
+- A merge is refused exactly when a merge of plain sets with the same members would be, and then
+  changes nothing in this set.
+- Given unique keys and the same functions too, a merge succeeds, and what's in play is what either
+  set was given and neither withdrew. So the order, grouping and repeats of insertions, withdrawals
+  and merges make no difference to the members, or to what's in reserve.
+
 With nothing assumed:
-- No call panics, and `insert`, `merge` and `get` always end, unless one of your own functions
-  panics or hangs, or memory runs out.
+- No call panics, and `insert`, `withdraw`, `merge`, `get` and `status` always end, unless one of
+  your own functions panics or hangs, or memory runs out.
 - `prefer_lower` and `prefer_higher` go the right way and are consistent, for Int, F64, F32 and
   Text. A NaN is worse than any number, and ties with another NaN.
 - A search that uses those two on a price and a rating, which may be any F64s, keeps no offer that
-  another is better than, and loses one only if it keeps a better one.
+  another is better than, and loses one only if it keeps a better one. With a reserve, and
+  after a withdrawal, that's true of the offers that are left, and no withdrawn offer is a member.
 
-The set's proofs hold for any key function and any number of criteria, with Ints standing for the
+The sets' proofs hold for any key function and any number of criteria, with Ints standing for the
 items and keys. The laws that span several calls are in proved.stet.
 
-Only tested: other types of score, such as tuples, and other types of item and key. The tests also
-compare insertions and merges with a plain version that compares every pair, and test/as_a_user.sh
-tries the package, and the example above, from a new project. Speed is only measured.
+Only tested: `reserve_size`, other types of score, such as tuples, and other types of item and key.
+The tests also compare insertions, withdrawals and merges with plain versions that compare every
+pair, and test/as_a_user.sh tries the package, and the examples above, from a new project. Speed and
+memory are only measured.

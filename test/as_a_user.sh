@@ -38,9 +38,11 @@ fn main() {
 END
 stet prove > log 2>&1 || fail "a user's own criterion needn't be proved safe"
 
-sed -n '/^```stet$/,/^```$/p' "$package/README.md" | grep -v '^```' > src/readme.tests
-stet test src/readme.tests > log 2>&1 || fail "the README's example passes"
-grep -qw '1 test' log || fail "the README's example is run"
+# The examples are joined into one file, with their imports first.
+sed -n '/^```stet$/,/^```$/p' "$package/README.md" | grep -v '^```' > examples
+{ grep '^import' examples; grep -v '^import' examples; } > src/readme.tests
+stet test src/readme.tests > log 2>&1 || fail "the README's examples pass"
+grep -qw '2 tests' log || fail "the README's examples are run"
 
 # Every proof takes it that only the set's own calls change it.
 for misuse in 'set.items.push(1)' 'set.criteria.clear()' 'set.key_of = itself'; do
