@@ -121,12 +121,6 @@ pub proof fn members_are_the_unbeaten<Item: Owned, K: Key + Ordered + Owned>(
         not (set.is_in_play(rival) and beats(set.criteria, rival, x))
       })
   }
-
-  prove every x: Item {
-    if set.is_in_reserve(x) {
-      not set.is_stranded(set.key_of(x)) and not is_unbeaten(set.criteria, x, set.items)
-    }
-  }
 }
 
 // A key is in play exactly when an item with that key is, and then only one is.

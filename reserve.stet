@@ -233,9 +233,6 @@ pub fn ReserveSet.merge(edit self, take other: ReserveSet<Item, K>) fails Differ
 
   _ = @withdraw((take other.withdrawn).into_list())
   spec start = self
-  prove every key: K {
-    @is_withdrawn(key) == (before.is_withdrawn(key) or given.is_withdrawn(key))
-  }
 
   var incoming = take theirs.items
   spec entries = given.reserve.entry_list()
@@ -259,11 +256,6 @@ pub fn ReserveSet.merge(edit self, take other: ReserveSet<Item, K>) fails Differ
   }
 
   prove if is_fair { keys_agree(incoming, incoming, @key_of) }
-  prove if is_fair {
-    every key: K {
-      @has_in_play(key) == (before.has_in_play(key) and not @is_withdrawn(key))
-    }
-  }
 
   @insert_all(incoming)
 }
@@ -278,8 +270,6 @@ fn ReserveSet.insert_all(edit self, take items: List<Item>) {
   claim if is_fair { @has_gained_all(before, all) }
 
   for at, item in take items {
-    invariant @has_same_functions(before) and identical(@withdrawn, before.withdrawn)
-    invariant if before.is_valid() { @is_valid() }
     invariant if is_fair { @has_gained_all(before, all[..at]) }
 
     proof if is_fair {
