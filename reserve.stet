@@ -148,6 +148,7 @@ pub fn ReserveSet.withdraw(edit self, take keys: List<K>) -> Withdrawal<K> {
   var stayed = Set<K>()
   for member in @items { stayed.put(@key_of(member)) }
 
+  // The set is now tidy, and only the waiting keys can be stranded.
   prove every key: K { stayed.has(key) == @has_member(key) }
   prove every key: K {
     @has_member(key) == (before.has_member(key) and not @is_withdrawn(key))
@@ -166,6 +167,8 @@ pub fn ReserveSet.withdraw(edit self, take keys: List<K>) -> Withdrawal<K> {
 
   spec kept = @items
   @place_again(waiting)
+
+  // Nothing that came back displaced a member that stayed, since both were in play before.
   proof if was_valid {
     members_are_the_unbeaten(before)
     members_are_the_unbeaten(self)
@@ -364,6 +367,8 @@ fn ReserveSet.place(edit self, take key: K, take item: Item) -> Placement<K> {
       member = @key_of(@items[at])
       if edit @behind.get(member) is some(keys) { keys.push(@key_of(item)) }
       _ = @reserve.put(key, item)
+
+      // Every member has a list, so the item did join one.
       prove if is_fair {
         is_listed(@behind, member, old key) and not @is_stranded(old key)
       }
@@ -389,6 +394,8 @@ fn ReserveSet.place(edit self, take key: K, take item: Item) -> Placement<K> {
       beaten = demote(losers, edit @reserve, edit @behind, @key_of)
       _ = @behind.put(@key_of(item), beaten)
       @items.insert(position(@items, @key_of, key), item)
+
+      // The members are in order, and no key is in two places.
       prove if is_fair { holds(@items, newcomer) }
       prove if is_fair { @bears_out(before, newcomer, :added(displaced)) }
       prove if is_fair { is_in_key_order(@items, @key_of) }
@@ -414,6 +421,8 @@ fn ReserveSet.place(edit self, take key: K, take item: Item) -> Placement<K> {
       }
 
       prove if is_fair { @is_tidy() }
+
+      // The losers are still in play.
       prove if is_fair {
         every x: Item {
           @is_in_reserve(x)
@@ -423,6 +432,8 @@ fn ReserveSet.place(edit self, take key: K, take item: Item) -> Placement<K> {
       }
 
       prove if is_fair { @has_gained(before, newcomer) }
+
+      // They and all that was behind them are behind the newcomer, so nothing is stranded.
       prove if is_fair {
         every member in before.items {
           if beats(@criteria, newcomer, member) {
