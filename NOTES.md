@@ -1,7 +1,10 @@
 # Notes
 
 ## Open questions about the spec
-None.
+- Should an item that arrives late, with a key below the cut-off, be turned away? The ticket doesn't
+  say. It is, as `:withdrawn`, even if the set never saw that key. A withdrawn key mustn't come back
+  (rule 10), and a set that forgets cleared keys (rule 14) can't tell which of them were withdrawn.
+  So a cut-off that's too high by mistake can't be taken back.
 
 ## Rules that must always hold
 For a plain set:
@@ -18,19 +21,25 @@ For both kinds of set:
 6. A merge of sets whose functions differ is refused, or at worst goes by this set's functions. It
    never leaves a member that another beats.
 7. No call panics or hangs, unless one of the user's functions does.
-8. A plain set can't withdraw, and can't be merged with one that has a reserve, in either direction.
+8. A plain set can't withdraw or clear, and can't be merged with one that has a reserve, in either
+   direction.
 
-For a set with a reserve, where an item is *in play* from its insertion until its key is withdrawn:
+For a set with a reserve, where an item is *in play* from its insertion until its key is withdrawn,
+and clearing withdraws every key below its *cut-off*, whether or not the set has seen it:
 
 9. The members are exactly what comparing every pair of the items in play would leave, whatever the
-   order, grouping or repeats of insertions, withdrawals and merges. The rest are in reserve, and
-   listing the members or looking one up never shows them.
+   order, grouping or repeats of insertions, withdrawals, clearings and merges. The rest are in
+   reserve, and listing the members or looking one up never shows them.
 10. A withdrawn key never comes back, even if it was withdrawn before it was seen, or only in the
     other set of a merge. No other item that was inserted is ever lost.
 11. An item whose key is in play or withdrawn changes nothing, whatever its scores. Nor does
-    withdrawing a key again, or a merge that's refused.
+    withdrawing a key again, clearing again with the same cut-off or a lower one, or a merge that's
+    refused.
 12. Every report tells the truth: exactly who left and exactly who came back, each in order of key,
     or a present member that really beats the item.
+13. Clearing loses no item whose key is the cut-off or above.
+14. The memory of a set that's cleared regularly doesn't grow with the number of keys that have been
+    cleared, even if they're withdrawn again, or come again in an insertion or a merge.
 
 ## Other rules
 - With no criteria, all items tie, so all are kept.
