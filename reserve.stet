@@ -1,7 +1,8 @@
 // A set that keeps the items that are beaten, so that they can come back when others are withdrawn.
 //
 // An item is in play from its insertion until its key is withdrawn. The members are the items in
-// play that nothing in play beats, and the rest wait in reserve.
+// play that nothing in play beats, and the rest wait in reserve. Clearing withdraws every key below
+// a cut-off.
 
 part of pareto
 
@@ -18,6 +19,8 @@ pub type ReserveSet<Item: Owned, K: Key + Ordered + Owned> {
   // leave. A key that's withdrawn from the reserve stays in its list until then.
   behind: Map<K, List<K>> = Map(),
   withdrawn: Set<K> = Set(),
+  // Every key below this is withdrawn too, even one that the set has never seen.
+  cut_off: K? = none,
   // The position of the first member that's offered the next item.
   turn: Size = 0,
 }
@@ -78,7 +81,7 @@ pub fn ReserveSet.status(self, key: K) -> Status<K> {
   }
 
   if @get(key) is not none { return :member }
-  if @withdrawn.has(key) { return :withdrawn }
+  if @is_cleared(key) or @withdrawn.has(key) { return :withdrawn }
   item = @reserve.get(key) else return :unknown
 
   // Only inconsistent comparisons can leave no member that beats it. Even those mustn't cause a
@@ -110,7 +113,7 @@ pub fn ReserveSet.insert(edit self, take item: Item) -> Placement<K> {
   claim if was_valid { @bears_out(before, newcomer, result) }
 
   key = @key_of(item)
-  if @withdrawn.has(key) { return :withdrawn }
+  if @is_cleared(key) or @withdrawn.has(key) { return :withdrawn }
   if @behind.has(key) or @reserve.has(key) { return :repeated }
   @place(key, item)
 }
@@ -187,6 +190,18 @@ pub fn ReserveSet.withdraw(edit self, take keys: List<K>) -> Withdrawal<K> {
   // One that's placed may be displaced by the next, so only the end tells which came back.
   came_back = @member_keys().into_filtered(key => not stayed.has(key))
   Withdrawal { left, came_back }
+}
+
+// Withdraws every key below the cut-off, even those that the set has never seen. The cut-off itself
+// stays. This looks at everything in the set.
+pub fn ReserveSet.clear_below(edit self, take cut_off: K) -> Withdrawal<K> {
+  if @cut_off is some(highest) and cut_off <= highest {
+    return Withdrawal { left: [], came_back: [] }
+  }
+
+  report = @withdraw(@keys_in_play_below(cut_off))
+  @cut_off = cut_off
+  report
 }
 
 // Leaves the set as if it had been given the other set's insertions and withdrawals too. It takes
@@ -289,6 +304,17 @@ fn ReserveSet.member_keys(self) -> List<K> {
   claim if is_in_key_order(@items, @key_of) { is_rising(result) }
 
   @items.map(member => @key_of(member))
+}
+
+fn ReserveSet.is_cleared(self, key: K) -> Bool { @cut_off is some(cut_off) and key < cut_off }
+
+fn ReserveSet.keys_in_play_below(self, cut_off: K) -> List<K> {
+  var keys = @member_keys().into_filtered(key => key < cut_off)
+  for key, item in @reserve {
+    if key < cut_off { keys.push(@key_of(item)) }
+  }
+
+  keys
 }
 
 // Withdraws the keys from all but the list of members. Returns those that were listed behind them.

@@ -79,8 +79,10 @@ END
 }
 
 check_with_both_kinds '_ = reserved.withdraw([2])' || fail "a set with a reserve can withdraw"
-for misuse in '_ = plain.withdraw([1])' 'plain.merge(reserved)' 'reserved.merge(plain)' \
-  'reserved.items.push(1)' 'reserved.withdrawn.clear()'; do
+check_with_both_kinds '_ = reserved.clear_below(3)' || fail "a set with a reserve can clear"
+for misuse in '_ = plain.withdraw([1])' '_ = plain.clear_below(3)' 'plain.merge(reserved)' \
+  'reserved.merge(plain)' 'reserved.items.push(1)' 'reserved.withdrawn.clear()' \
+  'reserved.cut_off = none'; do
   if check_with_both_kinds "$misuse"; then fail "$misuse is refused"; fi
   grep -q 'main.stet:9:.*error' log || fail "$misuse is what's refused"
 done

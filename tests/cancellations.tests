@@ -126,6 +126,16 @@ test "a merge that's refused takes neither items nor withdrawals" {
   expect set.status("coach") == :in_reserve("train") and set.status("bus") == :unknown
 }
 
+test "names are cleared in their own order" {
+  var set = set_of([])
+  for at, name in ["a", "ab", "b", "c"] {
+    _ = set.insert(Journey { name, fare: at + 1, minutes: at + 1 })
+  }
+
+  expect set.clear_below("b") == Withdrawal { left: ["a"], came_back: ["b"] }
+  expect set.reserve_size() == 1 and set.status("c") == :in_reserve("b")
+}
+
 unique type Ticket { id: Int, price: Int }
 
 fn id_of(ticket: Ticket) -> Int { ticket.id }
@@ -145,6 +155,8 @@ test "items needn't be copyable" {
   _ = other.withdraw([1])
   set.merge(other)
   expect set.items.map(id_of) == [4] and set.reserve_size() == 2
+  expect set.clear_below(5) == Withdrawal { left: [4], came_back: [5] }
+  expect set.items.map(id_of) == [5] and set.reserve_size() == 0
 }
 
 fn itself(id: Int) -> Int { id }
@@ -161,4 +173,12 @@ test "inconsistent comparisons neither cause a panic nor lose an item" {
   expect set.status(1) == :in_reserve(2) and set.status(0) == :in_reserve(0)
   _ = set.withdraw([2])
   expect set.items == [1] and set.status(0) == :in_reserve(1)
+}
+
+test "nor do they when the set is cleared" {
+  var set = ReserveSet.new(itself, [in_a_circle])
+  for id in [2, 0, 1] { _ = set.insert(id) }
+  expect set.items == [1] and set.status(2) == :in_reserve(2)
+  expect set.clear_below(2) == Withdrawal { left: [1], came_back: [2] }
+  expect set.reserve_size() == 0
 }

@@ -18,6 +18,7 @@ fn check_merge<K: Key + Ordered + Owned + Copy>(keys: [K]) {
   expect every at in 1..set.items.size { set.items[at - 1] < set.items[at] }
   expect keys.all(key => set.get(key) is some(found) and found == key)
   check_withdrawal(keys, set.items)
+  check_clearing(keys, set.items)
 }
 
 // A set with a reserve also hashes its keys.
@@ -28,6 +29,18 @@ fn check_withdrawal<K: Key + Ordered + Owned + Copy>(keys: [K], in_order: [K]) {
     expect set.reserve_size() == in_order.size - at - 1
     next = in_order[at + 1..].first_items(1)
     expect set.withdraw([key]) == Withdrawal { left: [key], came_back: next }
+  }
+}
+
+// The cut-off moves up one key at a time, so each call clears just the key before it.
+fn check_clearing<K: Key + Ordered + Owned + Copy>(keys: [K], in_order: [K]) {
+  var set = ReserveSet<K, K>.new(itself, [prefer_lower])
+  for key in keys { _ = set.insert(key) }
+  for at in 1..in_order.size {
+    (previous, cut_off) = (in_order[at - 1], in_order[at])
+    expect set.clear_below(cut_off) == Withdrawal { left: [previous], came_back: [cut_off] }
+    expect set.reserve_size() == in_order.size - at - 1
+    expect set.insert(previous) == :withdrawn
   }
 }
 

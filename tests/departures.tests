@@ -1,0 +1,95 @@
+// Examples of clearing out the keys below a cut-off.
+import pareto { Comparison, ReserveSet, Withdrawal, prefer_lower }
+
+data Journey { departs: Int, fare: Int, minutes: Int }
+
+type Journeys = ReserveSet<Journey, Int>
+
+fn departure_of(journey: Journey) -> Int { journey.departs }
+fn by_fare(a: Journey, b: Journey) -> Comparison { prefer_lower(a.fare, b.fare) }
+fn by_duration(a: Journey, b: Journey) -> Comparison { prefer_lower(a.minutes, b.minutes) }
+
+fn journey(departs: Int, fare: Int, minutes: Int) -> Journey { Journey { departs, fare, minutes } }
+
+fn set_of(journeys: [Journey]) -> Journeys {
+  var set = ReserveSet.new(departure_of, [by_fare, by_duration])
+  for journey in journeys { _ = set.insert(journey) }
+  set
+}
+
+fn members(set: Journeys) -> List<Int> { set.items.map(departure_of) }
+
+fn timetable() -> Journeys {
+  set = set_of([
+    journey(600, 25, 120),
+    journey(615, 40, 200),
+    journey(630, 10, 400),
+    journey(700, 25, 240),
+    journey(730, 30, 260),
+    journey(800, 120, 60),
+    journey(830, 20, 300),
+    journey(900, 90, 150),
+  ])
+
+  expect members(set) == [600, 630, 800, 830] and set.reserve_size() == 4
+  set
+}
+
+const no_change = Withdrawal<Int> { left: [], came_back: [] }
+
+test "clearing takes out members and reserve alike, and brings back what nothing else beats" {
+  var set = timetable()
+  expect set.clear_below(700) == Withdrawal { left: [600, 630], came_back: [700, 900] }
+  expect members(set) == [700, 800, 830, 900]
+  expect set.reserve_size() == 1 and set.status(730) == :in_reserve(700)
+}
+
+test "the cut-off itself isn't cleared, and needn't be a key that the set has seen" {
+  var set = timetable()
+  expect set.clear_below(600) == no_change and set.reserve_size() == 4
+  expect set.clear_below(601) == Withdrawal { left: [600], came_back: [615, 700, 900] }
+}
+
+test "clearing doesn't bring back a key that was withdrawn" {
+  var set = timetable()
+  _ = set.withdraw([700])
+  expect set.clear_below(650) == Withdrawal { left: [600, 630], came_back: [730, 900] }
+  expect set.reserve_size() == 0
+  expect set.insert(journey(700, 1, 1)) == :withdrawn
+}
+
+test "clearing again, with the same cut-off or a lower one, changes nothing" {
+  var set = timetable()
+  _ = set.clear_below(700)
+  expect set.clear_below(700) == no_change and set.clear_below(650) == no_change
+  expect set.insert(journey(675, 1, 1)) == :withdrawn
+
+  expect set.insert(journey(1000, 25, 100)) == :added([700, 900])
+  expect members(set) == [800, 830, 1000] and set.reserve_size() == 3
+}
+
+test "a set that's cleared of everything goes on working" {
+  var set = timetable()
+  expect set.clear_below(2000) == Withdrawal { left: [600, 630, 800, 830], came_back: [] }
+  expect set.items.is_empty() and set.reserve_size() == 0
+  expect set.insert(journey(2000, 500, 500)) == :added([]) and members(set) == [2000]
+}
+
+test "a key below the cut-off is withdrawn for good, wherever it stood before" {
+  var set = timetable()
+  _ = set.withdraw([630, 640])
+  _ = set.clear_below(700)
+
+  departs = each(600, 615, 630, 640, 699, Int.min_value())
+  expect set.status(departs) == :withdrawn and set.get(departs) is none
+  expect set.insert(journey(departs, 1, 1)) == :withdrawn
+  expect set.withdraw([departs]) == no_change
+  expect members(set) == [700, 800, 830, 900] and set.reserve_size() == 1
+}
+
+test "a cut-off may be the lowest or the highest key that there is" {
+  (lowest, highest) = (Int.min_value(), Int.max_value())
+  var set = set_of([journey(lowest, 1, 1), journey(highest, 2, 2)])
+  expect set.clear_below(lowest) == no_change
+  expect set.clear_below(highest) == Withdrawal { left: [lowest], came_back: [highest] }
+}
