@@ -204,8 +204,8 @@ pub fn ReserveSet.clear_below(edit self, take cut_off: K) -> Withdrawal<K> {
   report
 }
 
-// Leaves the set as if it had been given the other set's insertions and withdrawals too. It takes
-// about as long as making those calls.
+// Leaves the set as if it had been given the other set's insertions, withdrawals and clearings too.
+// It takes about as long as making those calls.
 pub fn ReserveSet.merge(edit self, take other: ReserveSet<Item, K>) fails DifferentFunctions {
   spec before = old self
   spec given = old other
@@ -249,6 +249,7 @@ pub fn ReserveSet.merge(edit self, take other: ReserveSet<Item, K>) fails Differ
   @items = take ours.items
   if not is_match { fail DifferentFunctions {} }
 
+  if take other.cut_off is some(cut_off) { _ = @clear_below(cut_off) }
   _ = @withdraw((take other.withdrawn).into_list())
   spec start = self
 

@@ -1,5 +1,5 @@
 // Examples of clearing out the keys below a cut-off.
-import pareto { Comparison, ReserveSet, Withdrawal, prefer_lower }
+import pareto { Comparison, DifferentFunctions, ReserveSet, Withdrawal, prefer_lower }
 
 data Journey { departs: Int, fare: Int, minutes: Int }
 
@@ -92,4 +92,33 @@ test "a cut-off may be the lowest or the highest key that there is" {
   var set = set_of([journey(lowest, 1, 1), journey(highest, 2, 2)])
   expect set.clear_below(lowest) == no_change
   expect set.clear_below(highest) == Withdrawal { left: [lowest], came_back: [highest] }
+}
+
+test "the higher cut-off wins a merge, and what it clears beats nothing" {
+  var a = timetable(), b = set_of([journey(690, 1, 1), journey(1000, 5, 500)])
+  _ = a.clear_below(700)
+  if each(false, true) { _ = b.clear_below(610) }
+  if each(false, true) { swap(edit a, edit b) }
+
+  var both = copy a
+  for other in [b, a, b] {
+    both.merge(other)
+    expect members(both) == [700, 800, 830, 900, 1000] and both.reserve_size() == 1
+    expect both.status(690) == :withdrawn and both.status(699) == :withdrawn
+  }
+}
+
+test "a merge doesn't bring back a key that was withdrawn and then cleared" {
+  var set = timetable()
+  _ = set.withdraw([600])
+  _ = set.clear_below(601)
+  set.merge(timetable())
+  expect set.status(600) == :withdrawn and members(set) == [615, 630, 700, 800, 830, 900]
+}
+
+test "a merge that's refused doesn't take the cut-off" {
+  var set = timetable(), other = ReserveSet.new(departure_of, [by_fare])
+  _ = other.clear_below(2000)
+  expect set.merge(other) fails DifferentFunctions {}
+  expect members(set) == [600, 630, 800, 830] and set.status(1000) == :unknown
 }

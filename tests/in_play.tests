@@ -7,12 +7,13 @@ import random
 const id_count = 12
 
 type Id = Int where 0 <= it < id_count
+type CutOff = Int where 0 <= it <= id_count
 type Score = Int where 0 <= it <= 3
 type CriterionCount = Int where 0 <= it <= 3
 
 data Point { id: Id, scores: [Score; 3] }
 
-type Step = insert(Point) | withdraw(Id) | withdraw_all(List<Id>)
+type Step = insert(Point) | withdraw(Id) | withdraw_all(List<Id>) | clear_below(CutOff)
 
 fn id_of(point: Point) -> Int { point.id }
 
@@ -67,6 +68,7 @@ fn Trial.check_step(edit self, step: Step) {
     :insert(point) => @check_insertion(point)
     :withdraw(id) => @check_withdrawal([id])
     :withdraw_all(ids) => @check_withdrawal(ids.map(id => Int(id)))
+    :clear_below(cut_off) => @check_clearing(cut_off)
   }
 
   @check_contents()
@@ -91,6 +93,15 @@ fn Trial.check_withdrawal(edit self, ids: List<Int>) {
   @model.withdraw(ids)
   after = @model.members()
   expect @set.withdraw(ids)
+    == Withdrawal { left: ids_only_in(before, after), came_back: ids_only_in(after, before) }
+}
+
+// There are so few ids that the model needs no cut-off. It withdraws each one that's below it.
+fn Trial.check_clearing(edit self, cut_off: CutOff) {
+  before = @model.members()
+  @model.withdraw(List.filled_by(cut_off, id => id))
+  after = @model.members()
+  expect @set.clear_below(cut_off)
     == Withdrawal { left: ids_only_in(before, after), came_back: ids_only_in(after, before) }
 }
 
@@ -145,11 +156,32 @@ fn busy_steps(edit rng: random.Rng, limit: Int) -> List<Step> {
   })
 }
 
+// Busy steps with at most one clearing among them, since that takes out many keys at once.
+fn cleared_steps(edit rng: random.Rng, limit: Int) -> List<Step> {
+  var steps = busy_steps(edit rng, limit)
+  if rng.below(3) > 0 {
+    steps.insert(rng.below(steps.size + 1), :clear_below(CutOff(rng.below(id_count + 1))))
+  }
+
+  steps
+}
+
 test "so does each step of a busy search" {
   count = each(1..=3)
   var rng = random.new(count)
   for _ in 0..300 {
     var trial = Trial.after(busy_steps(edit rng, 30), count)
+    trial.check_draining()
+  }
+}
+
+test "so does each step of a busy search that's cleared" {
+  count = each(1..=3)
+  var rng = random.new(count)
+  for _ in 0..300 {
+    var steps = List<Step>()
+    for _ in 0..3 { steps += cleared_steps(edit rng, 15) }
+    var trial = Trial.after(steps, count)
     trial.check_draining()
   }
 }
@@ -179,6 +211,15 @@ test "so does a merge of busy searches" {
   var rng = random.new(count)
   for _ in 0..300 {
     searches = List.filled_by(4, _ => busy_steps(edit rng, 12))
+    check_merges(searches[0], searches[1], searches[2], searches[3], count)
+  }
+}
+
+test "so does a merge of busy searches that are cleared" {
+  count = each(1..=3)
+  var rng = random.new(count)
+  for _ in 0..300 {
+    searches = List.filled_by(4, _ => cleared_steps(edit rng, 12))
     check_merges(searches[0], searches[1], searches[2], searches[3], count)
   }
 }
