@@ -64,3 +64,27 @@ test "the reserve is spread over the members that beat it, even after withdrawal
     _ = set.withdraw([set.items[0].name])
   }
 }
+
+// No answer shows this either.
+test "a cleared key isn't stored, even if it comes again" {
+  var set = ReserveSet.new(name_of, [by_fare, by_duration])
+  _ = set.insert(journey("z", 1, 1))
+  for name in ["a", "b", "m", "n"] { _ = set.insert(journey(name, 2, 2)) }
+  _ = set.withdraw(["b", "c", "n"])
+  uncleared = copy set
+
+  _ = set.clear_below("m")
+  match each("nothing", "inserted", "withdrawn", "merged in", "merged into") {
+    "inserted" => _ = set.insert(journey("a", 2, 2))
+    "withdrawn" => _ = set.withdraw(["a", "b", "d"])
+    "merged in" => set.merge(uncleared)
+    "merged into" => {
+      cleared = replace(edit set, uncleared)
+      set.merge(cleared)
+    }
+    else => {}
+  }
+
+  expect set.reserve.keys() == ["m"] and set.withdrawn.keys() == ["n"]
+  expect set.behind.keys() == ["z"] and set.behind["z"] == ["m", "n"]
+}

@@ -16,10 +16,12 @@ pub type ReserveSet<Item: Owned, K: Key + Ordered + Owned> {
   reserve: Map<K, Item> = Map(),
   // A list for each member's key. Each key in reserve is listed behind one member that beats it. It
   // can't come back while that member stays, so a withdrawal only looks behind the members that
-  // leave. A key that's withdrawn from the reserve stays in its list until then.
+  // leave. A key that's withdrawn from the reserve stays in its list until then, or until it's
+  // cleared.
   behind: Map<K, List<K>> = Map(),
   withdrawn: Set<K> = Set(),
-  // Every key below this is withdrawn too, even one that the set has never seen.
+  // Every key below this is withdrawn too, even one that the set has never seen. None of them is
+  // stored in the fields above.
   cut_off: K? = none,
   // The position of the first member that's offered the next item.
   turn: Size = 0,
@@ -192,14 +194,16 @@ pub fn ReserveSet.withdraw(edit self, take keys: List<K>) -> Withdrawal<K> {
   Withdrawal { left, came_back }
 }
 
-// Withdraws every key below the cut-off, even those that the set has never seen. The cut-off itself
-// stays. This looks at everything in the set.
+// Withdraws every key below the cut-off, even those that the set has never seen, and stops
+// spending memory on them. The cut-off itself stays. This looks at everything in the set.
 pub fn ReserveSet.clear_below(edit self, take cut_off: K) -> Withdrawal<K> {
   if @cut_off is some(highest) and cut_off <= highest {
     return Withdrawal { left: [], came_back: [] }
   }
 
   report = @withdraw(@keys_in_play_below(cut_off))
+  @withdrawn.retain(key => key >= cut_off)
+  forget_below(edit @behind, cut_off)
   @cut_off = cut_off
   report
 }
@@ -329,7 +333,7 @@ fn ReserveSet.strike_out(edit self, take keys: List<K>) -> List<K> {
 
     join(edit waiting, @behind.swap_remove(key) else [])
     _ = @reserve.swap_remove(key)
-    @withdrawn.put(key)
+    if not @is_cleared(key) { @withdrawn.put(key) }
   }
 
   waiting
@@ -503,6 +507,16 @@ fn ReserveSet.place(edit self, take key: K, take item: Item) -> Placement<K> {
 
       :added(displaced)
     }
+  }
+}
+
+// Takes the keys below the cut-off out of each member's list.
+fn forget_below<K: Key + Ordered + Owned>(edit behind: Map<K, List<K>>, cut_off: K) {
+  for _, edit keys in behind {
+    keys.retain(key => key >= cut_off)
+
+    // No other member could use this room, so each would otherwise keep the most that it ever had.
+    keys.shrink_to_fit()
   }
 }
 
