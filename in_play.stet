@@ -11,7 +11,22 @@ pub spec fn ReserveSet.is_in_reserve(self, item: Item) -> Bool {
   @reserve.get(@key_of(item)) is some(kept) and identical(kept, item)
 }
 
-pub spec fn ReserveSet.is_withdrawn(self, key: K) -> Bool { @withdrawn.has(key) }
+pub spec fn ReserveSet.is_withdrawn(self, key: K) -> Bool {
+  @withdrawn.has(key) or @is_below_cut_off(key)
+}
+
+pub spec fn ReserveSet.is_below_cut_off(self, key: K) -> Bool {
+  @cut_off is some(cut_off) and key < cut_off
+}
+
+// The set has been cleared with this cut-off, or a higher one.
+pub spec fn ReserveSet.is_cleared_up_to(self, key: K) -> Bool {
+  @cut_off is some(cut_off) and key <= cut_off
+}
+
+pub spec fn ReserveSet.has_same_withdrawals(self, other: ReserveSet<Item, K>) -> Bool {
+  identical(@withdrawn, other.withdrawn) and identical(@cut_off, other.cut_off)
+}
 
 pub spec fn ReserveSet.has_member(self, key: K) -> Bool { has_key(@items, @key_of, key) }
 
@@ -87,7 +102,7 @@ pub spec fn ReserveSet.is_tidy(self) -> Bool {
     and is_in_key_order(@items, @key_of)
     and has_no_loser(@criteria, @items)
     and (every key: K { @behind.has(key) == @has_member(key) })
-    and (every key: K { not (@withdrawn.has(key) and @has_in_play(key)) })
+    and (every key: K { not (@is_withdrawn(key) and @has_in_play(key)) })
     and every key: K {
       if @reserve.get(key) is some(item) { @key_of(item) == key and not @behind.has(key) }
     }
@@ -159,8 +174,10 @@ spec fn ReserveSet.has_struck_out(
   waiting: [K],
 ) -> Bool {
   has_taken_lists(before.behind, @behind, keys, waiting)
+    and identical(@cut_off, before.cut_off)
     and (every key: K {
-      @withdrawn.has(key) == (before.withdrawn.has(key) or keys.has(key))
+      @withdrawn.has(key)
+        == (before.withdrawn.has(key) or (keys.has(key) and not before.is_below_cut_off(key)))
     })
     and every key: K {
       if keys.has(key) {

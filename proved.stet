@@ -244,47 +244,85 @@ proof fn same_best(a: Best, b: Best, items: [Int]) {
 
 pub type Reserved = ReserveSet<Int, Int>
 
-// The set has in play just what was inserted and not withdrawn, and has withdrawn just these keys.
-pub spec fn stands_for(set: Reserved, inserted: [Int], withdrawn: [Int]) -> Bool {
+// The set has withdrawn just the keys that are gone, and has in play all else that was inserted.
+pub spec fn stands_for(set: Reserved, inserted: [Int], withdrawn: [Int], cut_offs: [Int]) -> Bool {
   set.is_valid()
-    and (every key: Int { set.is_withdrawn(key) == withdrawn.has(key) })
+    and (every key: Int { set.is_withdrawn(key) == is_gone(key, withdrawn, cut_offs) })
     and every x: Int {
-      set.is_in_play(x) == (inserted.has(x) and not withdrawn.has(set.key_of(x)))
+      set.is_in_play(x) == (inserted.has(x) and not is_gone(set.key_of(x), withdrawn, cut_offs))
     }
 }
 
+pub spec fn is_gone(key: Int, withdrawn: [Int], cut_offs: [Int]) -> Bool {
+  withdrawn.has(key) or any cut_off in cut_offs { key < cut_off }
+}
+
 pub fn after_nothing(take key_of: fn(Int) -> Int, take criteria: List<Criterion<Int>>) -> Reserved {
-  claim if are_consistent(old criteria) { stands_for(result, [], []) }
+  claim if are_consistent(old criteria) { stands_for(result, [], [], []) }
 
   ReserveSet.new(key_of, criteria)
 }
 
-pub fn after_insertion(edit set: Reserved, inserted: [Int], withdrawn: [Int], item: Int) {
-  proved require stands_for(set, inserted, withdrawn) and keys_agree(inserted, [item], set.key_of)
-  claim stands_for(set, inserted + [item], withdrawn)
+pub fn after_insertion(
+  edit set: Reserved,
+  inserted: [Int],
+  withdrawn: [Int],
+  cut_offs: [Int],
+  item: Int,
+) {
+  proved require stands_for(set, inserted, withdrawn, cut_offs)
+    and keys_agree(inserted, [item], set.key_of)
+  claim stands_for(set, inserted + [item], withdrawn, cut_offs)
 
   _ = set.insert(item)
 }
 
-pub fn after_withdrawal(edit set: Reserved, inserted: [Int], withdrawn: [Int], keys: List<Int>) {
-  proved require stands_for(set, inserted, withdrawn)
-  claim stands_for(set, inserted, withdrawn + keys)
+pub fn after_withdrawal(
+  edit set: Reserved,
+  inserted: [Int],
+  withdrawn: [Int],
+  cut_offs: [Int],
+  keys: List<Int>,
+) {
+  proved require stands_for(set, inserted, withdrawn, cut_offs)
+  claim stands_for(set, inserted, withdrawn + keys, cut_offs)
 
   _ = set.withdraw(keys)
+}
+
+pub fn after_clearing(
+  edit set: Reserved,
+  inserted: [Int],
+  withdrawn: [Int],
+  cut_offs: [Int],
+  cut_off: Int,
+) {
+  proved require stands_for(set, inserted, withdrawn, cut_offs)
+  claim stands_for(set, inserted, withdrawn, cut_offs + [cut_off])
+
+  _ = set.clear_below(cut_off)
 }
 
 pub fn after_merge(
   edit set: Reserved,
   inserted: [Int],
   withdrawn: [Int],
+  cut_offs: [Int],
   other: Reserved,
   other_inserted: [Int],
   other_withdrawn: [Int],
+  other_cut_offs: [Int],
 ) {
-  proved require stands_for(set, inserted, withdrawn)
-    and stands_for(other, other_inserted, other_withdrawn)
+  proved require stands_for(set, inserted, withdrawn, cut_offs)
+    and stands_for(other, other_inserted, other_withdrawn, other_cut_offs)
   proved require set.has_same_functions(other) and keys_agree(inserted, other_inserted, set.key_of)
-  claim succeeds and stands_for(set, inserted + other_inserted, withdrawn + other_withdrawn)
+  claim succeeds
+    and stands_for(
+      set,
+      inserted + other_inserted,
+      withdrawn + other_withdrawn,
+      cut_offs + other_cut_offs,
+    )
 
   set.merge(other)
 }
@@ -292,10 +330,15 @@ pub fn after_merge(
 // The members are exactly what comparing every pair of the items in play would leave, and each
 // other item in play is in reserve. This only asks what the lists have, so their order and repeats
 // don't matter.
-pub proof fn history_decides_members(set: Reserved, inserted: [Int], withdrawn: [Int]) {
-  require stands_for(set, inserted, withdrawn)
+pub proof fn history_decides_members(
+  set: Reserved,
+  inserted: [Int],
+  withdrawn: [Int],
+  cut_offs: [Int],
+) {
+  require stands_for(set, inserted, withdrawn, cut_offs)
 
-  spec in_play = inserted.filter(x => not withdrawn.has(set.key_of(x)))
+  spec in_play = inserted.filter(x => not is_gone(set.key_of(x), withdrawn, cut_offs))
 
   claim every x: Int {
     holds(set.items, x) == (in_play.has(x) and is_unbeaten(set.criteria, x, in_play))
@@ -340,13 +383,25 @@ pub fn best_offers_left(
   }
 
   for at, offer in offers {
-    invariant set.has_same_functions(empty) and stands_for(set, offers[..at], [])
+    invariant set.has_same_functions(empty) and stands_for(set, offers[..at], [], [])
 
     _ = set.insert(offer)
   }
 
   _ = set.withdraw(canceled)
-  prove stands_for(set, offers, canceled)
+  prove stands_for(set, offers, canceled, [])
   proof members_are_the_unbeaten(set)
   set.items
+}
+
+// Forgetting is safe. A canceled key can't get back in once it's been cleared out, whatever the
+// cut-off, and whether it comes again by itself or in a merge.
+pub fn stays_withdrawn(edit set: Reserved, item: Int, cut_off: Int, other: Reserved) {
+  proved require set.is_valid()
+  claim not set.has_in_play(set.key_of(item))
+
+  _ = set.withdraw([set.key_of(item)])
+  _ = set.clear_below(cut_off)
+  _ = set.insert(item)
+  set.merge(other) catch _ {}
 }

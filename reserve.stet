@@ -100,7 +100,7 @@ pub fn ReserveSet.insert(edit self, take item: Item) -> Placement<K> {
 
   claim terminates
   claim if was_valid { @is_valid() }
-  claim identical(@withdrawn, before.withdrawn)
+  claim @has_same_withdrawals(before)
 
   // An item is turned away exactly when its key is known, and then changes nothing.
   claim (result is :withdrawn) == before.is_withdrawn(@key_of(newcomer))
@@ -128,6 +128,7 @@ pub fn ReserveSet.withdraw(edit self, take keys: List<K>) -> Withdrawal<K> {
 
   claim terminates
   claim if was_valid { @is_valid() }
+  claim identical(@cut_off, before.cut_off)
 
   // Just these keys are withdrawn, and no other item is lost.
   claim every key: K {
@@ -155,8 +156,10 @@ pub fn ReserveSet.withdraw(edit self, take keys: List<K>) -> Withdrawal<K> {
 
   // The set is now tidy, and only the waiting keys can be stranded.
   prove every key: K { stayed.has(key) == @has_member(key) }
-  prove every key: K {
-    @has_member(key) == (before.has_member(key) and not @is_withdrawn(key))
+  prove if was_valid {
+    every key: K {
+      @has_member(key) == (before.has_member(key) and not @is_withdrawn(key))
+    }
   }
 
   prove if was_valid { @is_tidy() }
@@ -197,14 +200,62 @@ pub fn ReserveSet.withdraw(edit self, take keys: List<K>) -> Withdrawal<K> {
 // Withdraws every key below the cut-off, even those that the set has never seen, and stops
 // spending memory on them. The cut-off itself stays. This looks at everything in the set.
 pub fn ReserveSet.clear_below(edit self, take cut_off: K) -> Withdrawal<K> {
+  spec before = old self
+  spec was_valid = before.is_valid()
+
+  claim terminates
+  claim if was_valid { @is_valid() }
+
+  // Just the keys below the cut-off are withdrawn, and no other item is lost.
+  claim every key: K {
+    @is_withdrawn(key) == (before.is_withdrawn(key) or key < old cut_off)
+  }
+
+  claim if was_valid {
+    every x: Item {
+      @is_in_play(x) == (before.is_in_play(x) and @key_of(x) >= old cut_off)
+    }
+  }
+
+  // The report says exactly who left and who came back.
+  claim if was_valid { lists_members_lost(result.left, before, self) }
+  claim if was_valid { lists_members_lost(result.came_back, self, before) }
+
+  // The highest cut-off counts, so clearing again with no higher one changes nothing.
+  claim every key: K {
+    @is_cleared_up_to(key) == (before.is_cleared_up_to(key) or key <= old cut_off)
+  }
+
+  claim if before.is_cleared_up_to(old cut_off) { identical(self, before) }
+
   if @cut_off is some(highest) and cut_off <= highest {
+    prove if was_valid {
+      every key: K { not (@has_in_play(key) and key < cut_off) }
+    }
+
+    prove every x: Item {
+      if @is_in_play(x) { @has_in_play(@key_of(x)) }
+    }
+
     return Withdrawal { left: [], came_back: [] }
   }
 
   report = @withdraw(@keys_in_play_below(cut_off))
+  spec emptied = self
+  prove if was_valid {
+    every key: K { not (@has_in_play(key) and key < cut_off) }
+  }
+
   @withdrawn.retain(key => key >= cut_off)
   forget_below(edit @behind, cut_off)
   @cut_off = cut_off
+
+  // No key that was forgotten is in play, so none is stranded.
+  prove if was_valid { @is_tidy() }
+  prove if was_valid {
+    every key: K { not @is_stranded(key) or emptied.is_stranded(key) }
+  }
+
   report
 }
 
@@ -234,6 +285,12 @@ pub fn ReserveSet.merge(edit self, take other: ReserveSet<Item, K>) fails Differ
   claim if succeeds {
     every key: K {
       @is_withdrawn(key) == (before.is_withdrawn(key) or given.is_withdrawn(key))
+    }
+  }
+
+  claim if succeeds {
+    every key: K {
+      @is_cleared_up_to(key) == (before.is_cleared_up_to(key) or given.is_cleared_up_to(key))
     }
   }
 
@@ -288,7 +345,7 @@ fn ReserveSet.insert_all(edit self, take items: List<Item>) {
   spec all = old items
   spec is_fair = before.is_valid() and keys_agree(all, all, before.key_of)
 
-  claim @has_same_functions(before) and identical(@withdrawn, before.withdrawn)
+  claim @has_same_functions(before) and @has_same_withdrawals(before)
   claim if before.is_valid() { @is_valid() }
   claim if is_fair { @has_gained_all(before, all) }
 
@@ -314,12 +371,18 @@ fn ReserveSet.member_keys(self) -> List<K> {
 fn ReserveSet.is_cleared(self, key: K) -> Bool { @cut_off is some(cut_off) and key < cut_off }
 
 fn ReserveSet.keys_in_play_below(self, cut_off: K) -> List<K> {
-  var keys = @member_keys().into_filtered(key => key < cut_off)
+  claim every key in result { key < cut_off }
+  claim if @is_tidy() {
+    every key: K { result.has(key) == (@has_in_play(key) and key < cut_off) }
+  }
+
+  // A key needn't be copyable, so it's made again from its item.
+  var keys = @member_keys()
   for key, item in @reserve {
     if key < cut_off { keys.push(@key_of(item)) }
   }
 
-  keys
+  keys.into_filtered(key => key < cut_off)
 }
 
 // Withdraws the keys from all but the list of members. Returns those that were listed behind them.
@@ -345,14 +408,14 @@ fn ReserveSet.place_again(edit self, take keys: List<K>) {
   spec is_fair = before.is_tidy()
     and every key: K { not before.is_stranded(key) or (old keys).has(key) }
 
-  claim @has_same_functions(before) and identical(@withdrawn, before.withdrawn)
+  claim @has_same_functions(before) and @has_same_withdrawals(before)
   claim if is_fair { @is_valid() }
   claim if is_fair {
     every x: Item { @is_in_play(x) == before.is_in_play(x) }
   }
 
   for at, key in take keys {
-    invariant @has_same_functions(before) and identical(@withdrawn, before.withdrawn)
+    invariant @has_same_functions(before) and @has_same_withdrawals(before)
     invariant if is_fair { @is_tidy() }
     invariant if is_fair {
       every k: K { not @is_stranded(k) or (old keys)[at..].has(k) }
@@ -383,7 +446,7 @@ fn ReserveSet.place(edit self, take key: K, take item: Item) -> Placement<K> {
     and not before.has_in_play(old key)
     and not before.is_withdrawn(old key)
 
-  claim @has_same_functions(before) and identical(@withdrawn, before.withdrawn)
+  claim @has_same_functions(before) and @has_same_withdrawals(before)
   claim result is :added(_) | :beaten_by(_)
   claim if is_fair { @is_tidy() }
   claim if is_fair { @has_gained(before, newcomer) }
@@ -512,6 +575,13 @@ fn ReserveSet.place(edit self, take key: K, take item: Item) -> Placement<K> {
 
 // Takes the keys below the cut-off out of each member's list.
 fn forget_below<K: Key + Ordered + Owned>(edit behind: Map<K, List<K>>, cut_off: K) {
+  claim every member: K { behind.has(member) == (old behind).has(member) }
+  claim every member: K {
+    every key: K {
+      is_listed(behind, member, key) == (is_listed(old behind, member, key) and key >= cut_off)
+    }
+  }
+
   for _, edit keys in behind {
     keys.retain(key => key >= cut_off)
 
