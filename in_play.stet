@@ -93,7 +93,25 @@ pub spec fn is_rising<K: Ordered>(keys: [K]) -> Bool {
 
 // Every call keeps this true.
 pub spec fn ReserveSet.is_valid(self) -> Bool {
-  @is_tidy() and every key: K { not @is_stranded(key) }
+  @is_tidy() and @is_lean() and every key: K { not @is_stranded(key) }
+}
+
+// No key below the cut-off is stored as withdrawn, or in a member's list.
+pub spec fn ReserveSet.is_lean(self) -> Bool {
+  every key: K {
+    if @is_below_cut_off(key) {
+      not @withdrawn.has(key) and every member: K { not is_listed(@behind, member, key) }
+    }
+  }
+}
+
+// One of the set's collections has this key, or an item with it.
+pub spec fn ReserveSet.stores(self, key: K) -> Bool {
+  @has_member(key)
+    or @reserve.has(key)
+    or @behind.has(key)
+    or @withdrawn.has(key)
+    or any member: K { is_listed(@behind, member, key) }
 }
 
 // The members are as a plain set's would be, and have a list each. No key is in two places.
@@ -135,6 +153,18 @@ pub proof fn members_are_the_unbeaten<Item: Owned, K: Key + Ordered + Owned>(
       == (set.is_in_play(x) and every rival: Item {
         not (set.is_in_play(rival) and beats(set.criteria, rival, x))
       })
+  }
+}
+
+// Whatever calls follow a clearing, the set stores nothing for a key below the cut-off.
+pub proof fn cleared_keys_are_forgotten<Item: Owned, K: Key + Ordered + Owned>(
+  set: ReserveSet<Item, K>,
+  cut_off: K,
+) {
+  require set.is_valid(), set.is_cleared_up_to(cut_off)
+
+  claim every key: K {
+    if key < cut_off { not set.stores(key) }
   }
 }
 
@@ -203,9 +233,20 @@ spec fn has_taken_lists<K: Key>(
       every key: K {
         if is_listed(before, member, key) {
           if members.has(member) { taken.has(key) } else { is_listed(after, member, key) }
+        } else {
+          not is_listed(after, member, key)
         }
       }
     }
+}
+
+// Each of the keys is one of these members', or was in a list.
+spec fn come_from<K: Key>(behind: Map<K, List<K>>, members: [K], keys: [K]) -> Bool {
+  every key: K {
+    if keys.has(key) {
+      members.has(key) or any member: K { is_listed(behind, member, key) }
+    }
+  }
 }
 
 // Each of these items' keys now has one of them, and every other key has what it had.

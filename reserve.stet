@@ -162,7 +162,7 @@ pub fn ReserveSet.withdraw(edit self, take keys: List<K>) -> Withdrawal<K> {
     }
   }
 
-  prove if was_valid { @is_tidy() }
+  prove if was_valid { @is_tidy() and @is_lean() }
   prove if was_valid {
     every key: K { not @is_stranded(key) or waiting.has(key) }
   }
@@ -406,6 +406,7 @@ fn ReserveSet.strike_out(edit self, take keys: List<K>) -> List<K> {
 fn ReserveSet.place_again(edit self, take keys: List<K>) {
   spec before = old self
   spec is_fair = before.is_tidy()
+    and before.is_lean()
     and every key: K { not before.is_stranded(key) or (old keys).has(key) }
 
   claim @has_same_functions(before) and @has_same_withdrawals(before)
@@ -417,6 +418,7 @@ fn ReserveSet.place_again(edit self, take keys: List<K>) {
   for at, key in take keys {
     invariant @has_same_functions(before) and @has_same_withdrawals(before)
     invariant if is_fair { @is_tidy() }
+    invariant if is_fair { @is_lean() }
     invariant if is_fair {
       every k: K { not @is_stranded(k) or (old keys)[at..].has(k) }
     }
@@ -449,6 +451,7 @@ fn ReserveSet.place(edit self, take key: K, take item: Item) -> Placement<K> {
   claim @has_same_functions(before) and @has_same_withdrawals(before)
   claim result is :added(_) | :beaten_by(_)
   claim if is_fair { @is_tidy() }
+  claim if is_fair and before.is_lean() { @is_lean() }
   claim if is_fair { @has_gained(before, newcomer) }
   claim if is_fair { @bears_out(before, newcomer, result) }
   claim if is_fair {
@@ -517,6 +520,24 @@ fn ReserveSet.place(edit self, take key: K, take item: Item) -> Placement<K> {
       prove if is_fair { @is_tidy() }
 
       // The losers are still in play.
+      prove if is_fair {
+        every member in before.items {
+          @is_in_reserve(member) == beats(@criteria, newcomer, member)
+        }
+      }
+
+      prove if is_fair {
+        every x: Item {
+          if before.is_in_reserve(x) { @is_in_reserve(x) }
+        }
+      }
+
+      prove if is_fair {
+        every x: Item {
+          if @is_in_reserve(x) { before.is_in_reserve(x) or holds(before.items, x) }
+        }
+      }
+
       prove if is_fair {
         every x: Item {
           @is_in_reserve(x)
@@ -601,12 +622,14 @@ fn demote<Item: Owned, K: Key + Ordered + Owned>(
 
   claim has_taken_lists(old behind, behind, all.map(key_of), result)
   claim every loser in all { result.has(key_of(loser)) }
+  claim come_from(old behind, all.map(key_of), result)
   claim has_stored(old reserve, reserve, all, key_of)
 
   var beaten = List<K>()
   for at, loser in take losers {
     invariant has_taken_lists(old behind, behind, all[..at].map(key_of), beaten)
     invariant every done in all[..at] { beaten.has(key_of(done)) }
+    invariant come_from(old behind, all[..at].map(key_of), beaten)
     invariant has_stored(old reserve, reserve, all[..at], key_of)
 
     join(edit beaten, behind.swap_remove(key_of(loser)) else [])
