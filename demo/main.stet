@@ -1,5 +1,6 @@
 // A journey planner that weighs fare against duration. Two searches run apart, and then combine
-// what they found. Then a planner that keeps a reserve copes with a cancellation.
+// what they found. Then a planner that keeps a reserve copes with a cancellation, and another
+// clears out the journeys that have left.
 import pareto { Comparison, ParetoSet, ReserveSet, prefer_lower }
 
 data Journey { name: Text, fare: Int, minutes: Int }
@@ -36,6 +37,17 @@ fn cancel_the_express() {
   if planned.status("taxi") is :in_reserve(name) { Console.print("taxi is still beaten by {name}") }
 }
 
+// Each name starts with the time of departure, so the journeys that have left come first.
+fn clear_the_morning() {
+  var planned = ReserveSet.new(name_of, [by_fare, by_duration])
+  _ = planned.insert(Journey { name: "06:00 train", fare: 25, minutes: 120 })
+  _ = planned.insert(Journey { name: "09:30 coach", fare: 25, minutes: 240 })
+  _ = planned.insert(Journey { name: "14:15 coach", fare: 30, minutes: 260 })
+
+  report = planned.clear_below("12:00")
+  Console.print("\nClearing out the morning brings back: {report.came_back.join(", ")}")
+}
+
 fn main() {
   var best = search([
     Journey { name: "bus", fare: 15, minutes: 300 },
@@ -56,4 +68,5 @@ fn main() {
   }
 
   cancel_the_express()
+  clear_the_morning()
 }
