@@ -3,7 +3,7 @@ A Stet package that keeps the best trade-offs among items with several goals, su
 fare and duration. One item *beats* another if it's at least as good on every criterion and better
 on one. A `ParetoSet` holds exactly the items that nothing it was given beats, whatever order they
 came in. A `ReserveSet` also keeps the beaten items, so that they can come back when others are
-[withdrawn](#withdrawing-items).
+[withdrawn](#withdrawing-items) or [cleared out](#clearing-out-old-keys).
 
 Add it to your project with `stet add PATH/TO/THIS/FOLDER local/pareto`, and then:
 
@@ -96,14 +96,47 @@ test "the coach comes back when the train is cancelled" {
 | `ReserveSet.new(key_of, criteria)` | Makes an empty set with a reserve. |
 | `set.insert(item)` | Returns `:added(keys)` with the keys of the members that it sent to the reserve, or `:beaten_by(key)` if the item went there itself. It changes nothing, and returns `:repeated`, if the item's key is in play, or `:withdrawn` if it has been withdrawn. |
 | `set.withdraw(keys)` | Withdraws the keys for good, even those that the set has never seen. Returns the keys of the members that `left`, and of the items that `came_back`, each in order. |
+| `set.clear_below(cut_off)` | Withdraws every key below the cut-off, and stops spending memory on them ([see below](#clearing-out-old-keys)). It reports as `withdraw` does. |
 | `set.status(key)` | Returns `:member`, `:in_reserve(key)` with the key of a member that beats it, `:withdrawn` or `:unknown`. |
 | `set.reserve_size()` | Counts the items in reserve. |
-| `set.merge(other)` | Leaves the set as if it had been given the other's insertions and withdrawals too, so either side's withdrawal wins. It fails as a plain merge does. |
+| `set.merge(other)` | Leaves the set as if it had been given the other's insertions, withdrawals and clearings too, so either side's withdrawal wins, and so does the higher cut-off. It fails as a plain merge does. |
 | `set.items`, `set.get(key)` | The same as a plain set's. They never show the reserve. |
 
 A journey with a new fare needs a new key. Reports only give keys, so items needn't be copyable, and
 a withdrawn item is dropped. A program that merges a `ParetoSet` and a `ReserveSet`, in either
 direction, doesn't compile.
+
+## Clearing out old keys
+If a set runs for a long time, key its items so that the old ones come first, and call `clear_below`
+regularly. This planner keys its journeys by departure time, and clears out those that have left:
+
+```stet
+data Departure { time: Int, journey: Journey }
+
+fn time_of(departure: Departure) -> Int { departure.time }
+fn by_its_fare(a: Departure, b: Departure) -> Comparison { by_fare(a.journey, b.journey) }
+fn by_its_duration(a: Departure, b: Departure) -> Comparison { by_duration(a.journey, b.journey) }
+
+test "the coach comes back when the train has left" {
+  train = Departure { time: 600, journey: Journey { name: "train", fare: 25, minutes: 120 } }
+  coach = Departure { time: 700, journey: Journey { name: "coach", fare: 25, minutes: 240 } }
+
+  var best = ReserveSet.new(time_of, [by_its_fare, by_its_duration])
+  _ = best.insert(train)
+  expect best.insert(coach) == :beaten_by(600)
+
+  expect best.clear_below(700) == Withdrawal { left: [600], came_back: [700] }
+  expect best.items == [coach]
+  expect best.insert(train) == :withdrawn
+}
+```
+
+"Below" is by the keys' own order. The cut-off itself isn't cleared, and needn't be a key that the
+set has seen. Clearing again with the same cut-off, or a lower one, changes nothing.
+
+**A cut-off can't be taken back.** Every key below it is withdrawn for good, even one that the set
+has never seen. So `insert` turns away an item that arrives late with such a key, and both it and
+`status` say `:withdrawn`.
 
 ## Speed
 An insertion may scan all n members, and a merge may compare each member of one set with each of the
@@ -112,14 +145,24 @@ stores a NaN. `get` is a binary search. In the worst case, where two criteria co
 item is kept, inserting 20,000 items took 1 s, and merging two such sets under 2 s. With 100,000
 items, those took 24 s and 48 s. test/large.stet measures this.
 
-**A `ReserveSet`'s memory grows with every item and every withdrawn key,** and a key that's
-withdrawn is never forgotten. 500,000 items of three Ints took about 26 MB.
+**A `ReserveSet`'s memory grows with every item and every withdrawn key, until they're cleared.**
+500,000 items of three Ints took about 26 MB. After a clearing, the set keeps room to use again.
 
-It lists each item in reserve behind one member that beats it, and a withdrawal only looks again at
-the items behind the members that leave. So withdrawing a member that alone beats most of the
-reserve can take as long as filling the set. `status` may scan the members, and a merge takes about
-as long as making the other set's calls again. test/heavy_use.stet measures 500,000 items on two
-criteria, with Int keys in no order, of which 2,000 are members:
+test/long_run.stet measures a planner that's given 10,000,000 journeys in order of key. After each
+1,000 it withdraws 100 of those, and clears all but the latest 10,000 keys. `clear_below` looks at
+everything in the set. The memory is the whole program's peak:
+
+| Journeys | Memory after 100,000 | After 10,000,000 | Clear, on average |
+|-|-:|-:|-:|
+| Drawn fares and minutes | 1.4 MB | 1.4 MB | 0.11 ms |
+| One member that never leaves beats them all | 1.4 MB | 1.4 MB | 0.04 ms |
+| 200 such members take turns to beat them | 1.4 MB | 1.4 MB | 0.05 ms |
+
+The set lists each item in reserve behind one member that beats it, and a withdrawal only looks
+again at the items behind the members that leave. So withdrawing a member that alone beats most of
+the reserve can take as long as filling the set. `status` may scan the members, and a merge takes
+about as long as making the other set's calls again. test/heavy_use.stet measures 500,000 items on
+two criteria, with Int keys in no order, of which 2,000 are members:
 
 | Members that beat each other item | Fill a plain set | Fill one with a reserve | Withdraw a member, on average |
 |-|-:|-:|-:|
@@ -156,16 +199,21 @@ Of a set with a reserve, given consistent comparisons:
   displaced, or names a member that beats it.
 - A withdrawal takes just its keys out of play, and lists exactly who left and who came back, each
   in order of key. A withdrawn key is never in play again.
+- A clearing withdraws just the keys below its cut-off, so it loses no item whose key is the cut-off
+  or above. It lists exactly who left and who came back, each in order of key. Clearing again, with
+  the same cut-off or a lower one, changes nothing.
+- Whatever calls follow a clearing, the set stores no item, withdrawal or list entry for a key below
+  the cut-off. That its memory then stays level is only tested.
 - `status` gives the right answer, and for an item in reserve names a present member that beats it.
 - A merge is refused exactly when a merge of plain sets with the same members would be, and then
   changes nothing in this set.
 - Given unique keys and the same functions too, a merge succeeds, and what's in play is what either
-  set was given and neither withdrew. So the order, grouping and repeats of insertions, withdrawals
-  and merges make no difference to the members, or to what's in reserve.
+  set was given and neither withdrew or cleared. So the order, grouping and repeats of insertions,
+  withdrawals, clearings and merges make no difference to the members, or to what's in reserve.
 
 With nothing assumed:
-- No call panics, and `insert`, `withdraw`, `merge`, `get` and `status` always end, unless one of
-  your own functions panics or hangs, or memory runs out.
+- No call panics, and `insert`, `withdraw`, `clear_below`, `merge`, `get` and `status` always end,
+  unless one of your own functions panics or hangs, or memory runs out.
 - `prefer_lower` and `prefer_higher` go the right way and are consistent, for Int, F64, F32 and
   Text. A NaN is worse than any number, and ties with another NaN.
 - A search that uses those two on a price and a rating, which may be any F64s, keeps no offer that
@@ -176,6 +224,7 @@ The sets' proofs hold for any key function and any number of criteria, with Ints
 items and keys. The laws that span several calls are in proved.stet.
 
 Only tested: `reserve_size`, other types of score, such as tuples, and other types of item and key.
-The tests also compare insertions, withdrawals and merges with plain versions that compare every
-pair, and test/as_a_user.sh tries the package, and the examples above, from a new project. Speed and
-memory are only measured.
+The tests also compare insertions, withdrawals, clearings and merges with plain versions that
+compare every pair, and test/as_a_user.sh tries the package, and the examples above, from a new
+project. test/long_run.stet fails if a planner's memory grows. Otherwise speed and memory are only
+measured.

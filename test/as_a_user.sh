@@ -42,7 +42,7 @@ stet prove > log 2>&1 || fail "a user's own criterion needn't be proved safe"
 sed -n '/^```stet$/,/^```$/p' "$package/README.md" | grep -v '^```' > examples
 { grep '^import' examples; grep -v '^import' examples; } > src/readme.tests
 stet test src/readme.tests > log 2>&1 || fail "the README's examples pass"
-grep -qw '2 tests' log || fail "the README's examples are run"
+grep -qw '3 tests' log || fail "the README's examples are run"
 
 # Every proof takes it that only the set's own calls change it.
 for misuse in 'set.items.push(1)' 'set.criteria.clear()' 'set.key_of = itself'; do
