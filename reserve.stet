@@ -229,6 +229,7 @@ pub fn ReserveSet.clear_below(edit self, take cut_off: K) -> Withdrawal<K> {
   claim if before.is_cleared_up_to(old cut_off) { identical(self, before) }
 
   if @cut_off is some(highest) and cut_off <= highest {
+    // An earlier clearing has left nothing in play below this cut-off.
     prove if was_valid {
       every key: K { not (@has_in_play(key) and key < cut_off) }
     }
