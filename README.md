@@ -173,6 +173,9 @@ two criteria, with Int keys in no order, of which 2,000 are members:
 With Text keys, filling took up to three times as long as for a plain set.
 
 ## What's proved
+The proofs hold for any key function and any number of criteria, with Ints standing for the items
+and keys. Where a rule needs unique keys, they must be unique across all the sets that you merge.
+
 Of a plain set, given unique keys, consistent comparisons and the same functions for sets that are
 merged:
 - After any insertions, the set holds exactly the items that comparing every pair would leave, each
@@ -180,11 +183,11 @@ merged:
 - A beaten or repeated item changes nothing.
 - An insertion hands back exactly the members that the newcomer beats, or names a member that beats
   it, or says that it's repeated exactly when it's a member.
-- Merging succeeds, and is associative, commutative and idempotent. Merging two searches gives what
-  one search of all their items would.
+- Merging succeeds, and is associative, commutative and idempotent. Merging two sets leaves what one
+  set would hold if it had been given all their items.
 - `get` finds the member with a key, if there is one.
 
-If two plain sets' functions may differ, given consistent comparisons and keys unique across both sets:
+If two plain sets' functions may differ, given unique keys and consistent comparisons:
 - A merge is refused, and leaves this set as it was, if the numbers of criteria differ, or if two
   functions disagree about the other set's members. It's also refused if two functions are unequal,
   unless both store a NaN, have the same name and agree about the members of both sets.
@@ -199,11 +202,11 @@ Of a set with a reserve, given consistent comparisons:
   displaced, or names a member that beats it.
 - A withdrawal takes just its keys out of play, and lists exactly who left and who came back, each
   in order of key. A withdrawn key is never in play again.
-- A clearing withdraws just the keys below its cut-off, so it loses no item whose key is the cut-off
-  or above. It lists exactly who left and who came back, each in order of key. Clearing again, with
-  the same cut-off or a lower one, changes nothing.
-- Whatever calls follow a clearing, the set stores no item, withdrawal or list entry for a key below
-  the cut-off. That its memory then stays level is only tested.
+- A clearing withdraws every key below its cut-off, seen or not, and loses no item whose key is the
+  cut-off or above. It lists exactly who left and who came back, each in order of key. Clearing
+  again, with the same cut-off or a lower one, changes nothing.
+- Whatever calls follow a clearing, the set stores no key below the cut-off, and no item with such a
+  key. That its memory then stays level is only tested.
 - `status` gives the right answer, and for an item in reserve names a present member that beats it.
 - A merge is refused exactly when a merge of plain sets with the same members would be, and then
   changes nothing in this set.
@@ -213,18 +216,18 @@ Of a set with a reserve, given consistent comparisons:
 
 With nothing assumed:
 - No call panics, and `insert`, `withdraw`, `clear_below`, `merge`, `get` and `status` always end,
-  unless one of your own functions panics or hangs, or memory runs out.
+  unless one of your own functions panics or hangs, or memory runs out. A merge may call either
+  set's functions on the other's items, even before it finds that the functions differ.
 - `prefer_lower` and `prefer_higher` go the right way and are consistent, for Int, F64, F32 and
   Text. A NaN is worse than any number, and ties with another NaN.
-- A search that uses those two on a price and a rating, which may be any F64s, keeps no offer that
-  another is better than, and loses one only if it keeps a better one. With a reserve, and
-  after a withdrawal, that's true of the offers that are left, and no withdrawn offer is a member.
+- In a set that uses those two to judge offers by price and rating, which may be any F64s, no offer
+  beats a member, and every other offer is beaten by a member. With a reserve, the same holds after
+  a withdrawal for the offers still in play, and no withdrawn offer is a member.
 
-The sets' proofs hold for any key function and any number of criteria, with Ints standing for the
-items and keys. The laws that span several calls are in proved.stet.
+The laws that span several calls are in proved.stet.
 
 Only tested: `reserve_size`, other types of score, such as tuples, and other types of item and key.
 The tests also compare insertions, withdrawals, clearings and merges with plain versions that
 compare every pair, and test/as_a_user.sh tries the package, and the examples above, from a new
 project. test/long_run.stet fails if a planner's memory grows. Otherwise speed and memory are only
-measured.
+measured, and REVIEWS.md has inputs on which a withdrawal, a clearing or a merge takes minutes.
