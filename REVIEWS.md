@@ -55,3 +55,64 @@ Each of these is as README.md or NOTES.md says, but could hurt a user. I saw eac
   first succeeded. It left 0, where 1 is best. If the other table is longer, and a member needs that,
   the merge panics in the user's criterion and isn't refused. The ticket on withdrawing said that a
   merge needs no further checking of functions, so this may be settled.
+
+## 2027-01-06, a second review, at 3f132ef
+I found no wrong answer, and two bugs, both about the time that merges take. The code hasn't changed
+since the review above.
+
+### What I tried
+I called the package from a new project, in built programs. All of this held:
+- 4,500 rounds in which four tasks each built a set of each kind, and the sets were merged in a drawn
+  order, with 0 to 8 criteria. The 900 rounds with consistent criteria agreed with my own comparison
+  of every pair. The rest had inconsistent ones, such as a tolerance or a cycle. None of those
+  panicked or hung, lost an item in play, or brought back a withdrawn one.
+- A NaN inside scores that are lists, arrays, records, Boxes or Frozens. Merging sets whose functions
+  are the same but written differently, or have the same name in different modules.
+- Ten ways to change a set's members from outside, as through `get`. None compiles.
+- Planners whose Text or (Int, Text) keys arrive out of order. With Text keys, one took 2.8 MB after
+  100,000 journeys, and 3.1 MB after 100,000,000.
+- The README's heavy use, in five orders and with three kinds of key. Filling a set with a reserve
+  took at most about twice as long as a plain one, and a withdrawal under 5 ms on average.
+
+In what follows, the criteria are lower fare and fewer minutes.
+
+### Bug: a merge takes 100 s where the other set's calls take 20 ms
+This resembles the bug above, but these inputs need checking too. In the first, no member of A
+leaves. In the second, nothing comes back. Both use `ReserveSet`s with Int keys, and *the crowd* is
+each key i from 1 to 200,000, with (1 + i, 200,002 - i).
+1. A is empty, and withdraws 200,001. B is given key 0 with (1, 1), then the crowd, and then 200,001
+   with (0, 0). Merging them should leave 0 as the only member, with the crowd in reserve.
+2. A is given key 0 with (1, 1), and then the crowd. B is empty, withdraws the crowd's keys, and is
+   then cleared below 1. Merging them should leave nothing in play.
+
+**The right answer** comes in some tens of milliseconds, since README.md says that a merge takes
+"about as long as making the other set's calls again". **The program** left the right members, but
+its time grows with the square of the crowd. With 50,000, each slow merge took 6 s.
+
+| Input | Making B's calls on A | `A.merge(B)` | `B.merge(A)` |
+|-|-:|-:|-:|
+| 1 | 16 ms | **99 s** | **103 s** |
+| 2 | 22 ms | **105 s** | 14 ms |
+
+### Lesser bug: merging small searches into a plain set takes two minutes, and inserting takes 6 s
+Take 50,000 journeys, where journey i has (i, 50,000 - i), so that all are kept. Their keys are
+Texts such as "journey 000012345", in no order. Put each in a `ParetoSet` of its own, and merge those
+one by one into an empty set.
+
+**The right answer** takes about as long as inserting them, which took 6 s. SPEC.md says that
+searches "can combine their results freely", and the costs that README.md lists for a merge come to
+one scan when the other set has one member. The same merges of `ReserveSet`s took 9 s.
+
+**The program** left the right members after **107 s**, and took 116 s in another run. It's milder
+with ten journeys in each search (16 s), or with Int keys (22 s).
+
+### For the owner to decide
+- **Withdrawing members one by one is slow even when the reserve is empty.** A `ReserveSet` of those
+  50,000 journeys filled in 7 s. Withdrawing them all took 18 ms in one call, and 210 s with a call
+  for each (73 s with Int keys). That's 4 ms a call, which meets the ticket on withdrawing. But
+  README.md says that a withdrawal "only looks again at the items behind the members that leave",
+  and here there are none. Should it be faster, or should README.md give this cost?
+- **The README's times for filling depend on the order of the items.** Items like those of its first
+  row took 1.2 s when shuffled, and 55 s with the worst first, by fare plus minutes, in either kind
+  of set. An optimiser that keeps improving finds them in about that order. SPEC.md allows the scan,
+  but the table only says that the keys are in no order.
