@@ -1,6 +1,7 @@
 // Checks that calls on large sets give the right answers in good time. It counts processor time,
 // since the scripts run side by side.
 import pareto { Comparison, ReserveSet, Withdrawal, prefer_lower }
+import random
 import unix { Process }
 
 data Journey<K> { key: K, fare: Int, minutes: Int }
@@ -76,4 +77,73 @@ fn check_comebacks() {
   check_comeback("with ties", [journey(0, 10, 60)] + ties + [journey(200_001, 20, 100)], [200_001])
 }
 
-fn main() { check_comebacks() }
+// These cases are drawn. However the journeys lie, and whatever order they and their keys are in, a
+// call is quick if there are few members before and after it. One that compared a fair share of the
+// pairs would take seconds.
+
+const draw_count = 100
+const drawn_size = 50_000
+const drawn_limit_ms = 400
+
+type Shape = trade_offs | layers | tied | chain | scattered
+
+fn Shape.scores(self, at: Int, edit rng: random.Rng) -> (Int, Int) {
+  match self {
+    :trade_offs => (at, drawn_size - at)
+    :layers => (at, drawn_size - at + at % 2 * drawn_size)
+    :tied => (0, 0)
+    :chain => (at, at)
+    :scattered => (rng.below(drawn_size), rng.below(drawn_size))
+  }
+}
+
+fn reorder<T>(edit items: List<T>, edit rng: random.Rng) {
+  match rng.below(3) {
+    0 => rng.shuffle(edit items)
+    1 => items.reverse()
+    else => {}
+  }
+}
+
+// The keys start at 1. Each of the journeys is one of the few leaders, or is beaten by one.
+data Field { journeys: List<Numbered>, leaders: List<Numbered> }
+
+fn Field.draw(edit rng: random.Rng) -> Field {
+  shape = Shape.all[rng.below(Shape.all.size)]
+  var scores = List.filled_by(drawn_size, at => shape.scores(at, edit rng))
+
+  // A leader ties with the best of its share on one criterion, and is just better on the other.
+  best = scores.chunks(drawn_size.ceil_div(1 + rng.below(4))).map(share => {
+    (fare, minutes) = (share.map(s => s.0).min() else 0, share.map(s => s.1).min() else 0)
+    if rng.below(2) == 0 { (fare - 1, minutes) } else { (fare, minutes - 1) }
+  })
+
+  reorder(edit scores, edit rng)
+  for leader in best { scores.insert(rng.below(3) * scores.size / 2, leader) }
+
+  var keys = List.filled_by(scores.size, at => at + 1)
+  reorder(edit keys, edit rng)
+  journeys = List.filled_by(scores.size, at => journey(keys[at], scores[at].0, scores[at].1))
+  Field { journeys, leaders: journeys.filter(one => best.has((one.fare, one.minutes))) }
+}
+
+// This beats every journey that's drawn.
+fn champion(key: Int) -> Numbered { journey(key, -2, -2) }
+
+fn check_drawn_comeback(seed: Int) {
+  var rng = random.new(seed)
+  field = Field.draw(edit rng)
+  var set = planner_of([champion(0)] + field.journeys)
+  in_time("drawn comeback {seed}", drawn_limit_ms, () => {
+    report = if rng.below(2) == 0 { set.clear_below(1) } else { set.withdraw([0]) }
+    check(report.left == [0] and report.came_back == set.items.map(key_of), "the report is true")
+  })
+
+  check(set.items == planner_of(field.leaders).items, "the best leaders are the members")
+  check(set.items.size + set.reserve_size() == field.journeys.size, "nothing else is lost")
+}
+
+fn main() {
+  for seed in 0..draw_count { check_drawn_comeback(seed) }
+  check_comebacks()
+}
