@@ -403,8 +403,53 @@ fn ReserveSet.strike_out(edit self, take keys: List<K>) -> List<K> {
   waiting
 }
 
-// Finds a new place for each of these keys that's still in reserve.
+// Finds a new place for each of these keys that's still in reserve. The best go first, or a crowd
+// could become members, each scanning the rest, only for a later item to displace them all.
 fn ReserveSet.place_again(edit self, take keys: List<K>) {
+  contenders = @list_plainly_beaten(keys)
+  @place_each(@best_first(contenders))
+}
+
+// Lists each item behind a member that beats it, if a few tries find one, and returns the other
+// keys that are in reserve. Most items then needn't be sorted.
+fn ReserveSet.list_plainly_beaten(edit self, take keys: List<K>) -> List<K> {
+  var rest = List<K>()
+  for key in take keys {
+    item = @reserve.get(key) else continue
+    @turn = @next_turn()
+    if beater_in_turn(@items, @turn, @criteria, item) is some(at) {
+      if edit @behind.get(@key_of(@items[at])) is some(listed) { listed.push(key) }
+    } else {
+      rest.push(key)
+    }
+  }
+
+  rest
+}
+
+// Returns those of the keys that are in reserve, with no item after one that it beats.
+fn ReserveSet.best_first(self, keys: [K]) -> List<K> {
+  var items = List<read Item>()
+  for key in keys {
+    if @reserve.get(key) is some(item) { items.push(item) }
+  }
+
+  items.sort_with((a, b) => first_difference(@criteria, a, b) == :better)
+  items.map(item => @key_of(item))
+}
+
+// What the first criterion that tells two items apart says of them.
+fn first_difference<Item>(criteria: [Criterion<Item>], a: Item, b: Item) -> Comparison {
+  for criterion in criteria {
+    comparison = criterion(a, b)
+    if comparison != :tied { return comparison }
+  }
+
+  :tied
+}
+
+// Places these keys of the reserve, in this order.
+fn ReserveSet.place_each(edit self, take keys: List<K>) {
   spec before = old self
   spec is_fair = before.is_tidy()
     and before.is_lean()
@@ -459,7 +504,7 @@ fn ReserveSet.place(edit self, take key: K, take item: Item) -> Placement<K> {
     every other: K { not @is_stranded(other) or before.is_stranded(other) }
   }
 
-  @turn = if @turn + 1 < @items.size { @turn + 1 } else { 0 }
+  @turn = @next_turn()
   match challenge_in_turn(edit @items, @turn, @criteria, item) {
     :lost_to(at) => {
       member = @key_of(@items[at])
@@ -595,6 +640,10 @@ fn ReserveSet.place(edit self, take key: K, take item: Item) -> Placement<K> {
   }
 }
 
+fn ReserveSet.next_turn(self) -> Size {
+  if @turn + 1 < @items.size { @turn + 1 } else { 0 }
+}
+
 // Takes the keys below the cut-off out of each member's list.
 fn forget_below<K: Key + Ordered + Owned>(edit behind: Map<K, List<K>>, cut_off: K) {
   claim every member: K { behind.has(member) == (old behind).has(member) }
@@ -667,11 +716,25 @@ fn challenge_in_turn<Item: Owned>(
       and identical(members, before.filter(member => not beats(criteria, newcomer, member)))
   }
 
+  if beater_in_turn(members, turn, criteria, newcomer) is some(at) { return :lost_to(at) }
+  challenge(edit members, criteria, newcomer)
+}
+
+// Returns the position of a member that beats the item, from the few whose turn it is.
+fn beater_in_turn<Item>(
+  members: [Item],
+  turn: Size,
+  criteria: [Criterion<Item>],
+  item: Item,
+) -> Size? {
+  claim if result is some(at) { at < members.size }
+  claim if are_consistent(criteria) and result is some(at) { beats(criteria, members[at], item) }
+
   for at in turn..min(turn + tries_in_turn, members.size) {
-    if winner(criteria, members[at], newcomer) == :first { return :lost_to(at) }
+    if winner(criteria, members[at], item) == :first { return at }
   }
 
-  challenge(edit members, criteria, newcomer)
+  none
 }
 
 const tries_in_turn = 8
