@@ -7,6 +7,7 @@ import unix { Process }
 data Journey<K> { key: K, fare: Int, minutes: Int }
 
 type Numbered = Journey<Int>
+type Planner = ReserveSet<Numbered, Int>
 
 fn journey(key: Int, fare: Int, minutes: Int) -> Numbered { Journey { key, fare, minutes } }
 
@@ -75,6 +76,54 @@ fn check_comebacks() {
 
   ties = List.filled_by(crowd_size, at => journey(at + 1, 25, 120))
   check_comeback("with ties", [journey(0, 10, 60)] + ties + [journey(200_001, 20, 100)], [200_001])
+}
+
+// What a merge should leave, in either direction.
+data Merged { members: List<Int>, reserve_size: Int, withdrawn: List<Int> }
+
+fn check_merge(job: Str, a: Planner, b: Planner, limit_ms: Int, expected: Merged) {
+  for is_swapped in [false, true] {
+    var set = copy a, other = copy b
+    if is_swapped { swap(edit set, edit other) }
+    in_time("{job}{if is_swapped { ", swapped" } else { "" }}", limit_ms, () => set.merge(other))
+    check(set.items.map(key_of) == expected.members, "the best that are left are the members")
+    check(set.reserve_size() == expected.reserve_size, "the rest are in reserve")
+    check(expected.withdrawn.all(key => set.status(key) == :withdrawn), "withdrawals are passed on")
+  }
+}
+
+fn check_merges() {
+  led = [journey(0, 1, 1)] + crowd()
+  best = journey(200_001, 0, 0)
+
+  var cleared = planner_of([best])
+  _ = cleared.clear_below(1)
+  check_merge(
+    "merging a cut-off and a better item",
+    planner_of(led),
+    cleared,
+    crowd_limit_ms,
+    Merged { members: [200_001], reserve_size: crowd_size, withdrawn: [0] },
+  )
+
+  var without_best = planner_of(List<Numbered>())
+  _ = without_best.withdraw([200_001])
+  check_merge(
+    "merging a withdrawn member",
+    without_best,
+    planner_of(led + [best]),
+    crowd_limit_ms,
+    Merged { members: [0], reserve_size: crowd_size, withdrawn: [200_001] },
+  )
+
+  var without_any = planner_of(List<Numbered>())
+  _ = without_any.withdraw(crowd().map(key_of))
+  _ = without_any.clear_below(1)
+  check_merge("merging what leaves nothing", planner_of(led), without_any, crowd_limit_ms, Merged {
+    members: [],
+    reserve_size: 0,
+    withdrawn: led.map(key_of),
+  })
 }
 
 // These cases are drawn. However the journeys lie, and whatever order they and their keys are in, a
@@ -146,4 +195,5 @@ fn check_drawn_comeback(seed: Int) {
 fn main() {
   for seed in 0..draw_count { check_drawn_comeback(seed) }
   check_comebacks()
+  check_merges()
 }
