@@ -192,8 +192,40 @@ fn check_drawn_comeback(seed: Int) {
   check(set.items.size + set.reserve_size() == field.journeys.size, "nothing else is lost")
 }
 
+// The journeys are dealt to two sets, which each take out the other's champion. Either the leaders
+// then take over, or each set has withdrawn all the other's journeys too.
+fn check_drawn_merge(seed: Int) {
+  var rng = random.new(seed)
+  field = Field.draw(edit rng)
+  var ours: List<Numbered> = [champion(-1)], theirs: List<Numbered> = [champion(0)]
+  our_halves = rng.below(3)
+  for one in field.journeys {
+    is_ours = rng.below(2) < if field.leaders.has(one) { 1 } else { our_halves }
+    if is_ours { ours.push(one) } else { theirs.push(one) }
+  }
+
+  var a = planner_of(ours), b = planner_of(theirs)
+  _ = a.withdraw([0])
+  _ = if rng.below(2) == 0 { b.clear_below(0) } else { b.withdraw([-1]) }
+
+  expected = if rng.below(4) == 0 {
+    _ = a.withdraw(theirs.map(key_of))
+    _ = b.withdraw(ours.map(key_of))
+    Merged { members: [], reserve_size: 0, withdrawn: (ours + theirs).map(key_of) }
+  } else {
+    members = planner_of(field.leaders).items.map(key_of)
+    Merged { members, reserve_size: field.journeys.size - members.size, withdrawn: [-1, 0] }
+  }
+
+  check_merge("drawn merge {seed}", a, b, drawn_limit_ms, expected)
+}
+
 fn main() {
-  for seed in 0..draw_count { check_drawn_comeback(seed) }
+  for seed in 0..draw_count {
+    check_drawn_comeback(seed)
+    check_drawn_merge(seed)
+  }
+
   check_comebacks()
   check_merges()
 }
