@@ -115,9 +115,7 @@ pub fn ReserveSet.insert(edit self, take item: Item) -> Placement<K> {
   claim if was_valid { @bears_out(before, newcomer, result) }
 
   key = @key_of(item)
-  if @is_cleared(key) or @withdrawn.has(key) { return :withdrawn }
-  if @behind.has(key) or @reserve.has(key) { return :repeated }
-  @place(key, item)
+  @refusal(key) else @place(key, item)
 }
 
 // Withdraws these keys for good, even those that the set has never seen, and brings back the items
@@ -145,56 +143,8 @@ pub fn ReserveSet.withdraw(edit self, take keys: List<K>) -> Withdrawal<K> {
   claim if was_valid { lists_members_lost(result.left, before, self) }
   claim if was_valid { lists_members_lost(result.came_back, self, before) }
 
-  has_member = keys.any(key => @behind.has(key))
-  waiting = @strike_out(keys)
-  if not has_member { return Withdrawal { left: [], came_back: [] } }
-
-  left = @member_keys().into_filtered(key => @withdrawn.has(key))
-  @items.retain(member => not @withdrawn.has(@key_of(member)))
-  var stayed = Set<K>()
-  for member in @items { stayed.put(@key_of(member)) }
-
-  // The set is now tidy, and only the waiting keys can be stranded.
-  prove every key: K { stayed.has(key) == @has_member(key) }
-  prove if was_valid {
-    every key: K {
-      @has_member(key) == (before.has_member(key) and not @is_withdrawn(key))
-    }
-  }
-
-  prove if was_valid { @is_tidy() and @is_lean() }
-  prove if was_valid {
-    every key: K { not @is_stranded(key) or waiting.has(key) }
-  }
-
-  prove if was_valid {
-    every x: Item {
-      @is_in_play(x) == (before.is_in_play(x) and not @is_withdrawn(@key_of(x)))
-    }
-  }
-
-  spec kept = @items
-  @place_again(waiting)
-
-  // Nothing that came back displaced a member that stayed, since both were in play before.
-  proof if was_valid {
-    members_are_the_unbeaten(before)
-    members_are_the_unbeaten(self)
-  }
-
-  prove if was_valid {
-    every member in kept { holds(@items, member) }
-  }
-
-  prove if was_valid {
-    every key: K {
-      stayed.has(key) == (before.has_member(key) and @has_member(key))
-    }
-  }
-
-  // One that's placed may be displaced by the next, so only the end tells which came back.
-  came_back = @member_keys().into_filtered(key => not stayed.has(key))
-  Withdrawal { left, came_back }
+  Gap { left, waiting } = @take_out(keys)
+  Withdrawal { left, came_back: @place_again(waiting) }
 }
 
 // Withdraws every key below the cut-off, even those that the set has never seen, and stops
@@ -228,40 +178,12 @@ pub fn ReserveSet.clear_below(edit self, take cut_off: K) -> Withdrawal<K> {
 
   claim if before.is_cleared_up_to(old cut_off) { identical(self, before) }
 
-  if @cut_off is some(highest) and cut_off <= highest {
-    // An earlier clearing has left nothing in play below this cut-off.
-    prove if was_valid {
-      every key: K { not (@has_in_play(key) and key < cut_off) }
-    }
-
-    prove every x: Item {
-      if @is_in_play(x) { @has_in_play(@key_of(x)) }
-    }
-
-    return Withdrawal { left: [], came_back: [] }
-  }
-
-  report = @withdraw(@keys_in_play_below(cut_off))
-  spec emptied = self
-  prove if was_valid {
-    every key: K { not (@has_in_play(key) and key < cut_off) }
-  }
-
-  @withdrawn.retain(key => key >= cut_off)
-  forget_below(edit @behind, cut_off)
-  @cut_off = cut_off
-
-  // No key that was forgotten is in play, so none is stranded.
-  prove if was_valid { @is_tidy() }
-  prove if was_valid {
-    every key: K { not @is_stranded(key) or emptied.is_stranded(key) }
-  }
-
-  report
+  Gap { left, waiting } = @take_out_below(cut_off)
+    else return Withdrawal { left: [], came_back: [] }
+  Withdrawal { left, came_back: @place_again(waiting) }
 }
 
 // Leaves the set as if it had been given the other set's insertions, withdrawals and clearings too.
-// It takes about as long as making those calls.
 pub fn ReserveSet.merge(edit self, take other: ReserveSet<Item, K>) fails DifferentFunctions {
   spec before = old self
   spec given = old other
@@ -311,55 +233,71 @@ pub fn ReserveSet.merge(edit self, take other: ReserveSet<Item, K>) fails Differ
   @items = take ours.items
   if not is_match { fail DifferentFunctions {} }
 
-  if take other.cut_off is some(cut_off) { _ = @clear_below(cut_off) }
-  _ = @withdraw((take other.withdrawn).into_list())
-  spec start = self
-
-  var incoming = take theirs.items
-  spec entries = given.reserve.entry_list()
-  for at, (_, item) in take (take other.reserve).into_list() {
-    invariant every x: Item {
-      holds(incoming, x)
-        == (holds(given.items, x) or any entry in entries[..at] { identical(entry.value, x) })
-    }
-
-    incoming.push(item)
+  // Nothing comes back until all that will be in play is known. Otherwise a crowd could become
+  // members, only to be withdrawn or displaced by the merge's next step.
+  var waiting = List<K>()
+  if take other.cut_off is some(cut_off) and @take_out_below(cut_off) is some(gap) {
+    waiting = gap.waiting
   }
 
-  prove if is_fair {
-    every x: Item { holds(incoming, x) == given.is_in_play(x) }
-  }
+  join(edit waiting, @take_out((take other.withdrawn).into_list()).waiting)
+  their_members = @take_in(take theirs.items)
+  join(edit waiting, @take_in(into_values(take other.reserve)))
 
-  proof if is_fair {
-    keys_are_unique(given)
-    keys_are_unique(before)
-    keys_are_unique(start)
-  }
-
-  prove if is_fair { keys_agree(incoming, incoming, @key_of) }
-
-  @insert_all(incoming)
+  // Their members go first, since those usually beat most of their reserve.
+  _ = @place_each(their_members)
+  _ = @place_again(waiting)
 }
 
-fn ReserveSet.insert_all(edit self, take items: List<Item>) {
-  spec before = old self
-  spec all = old items
-  spec is_fair = before.is_valid() and keys_agree(all, all, before.key_of)
+fn into_values<K: Key + Owned, Item: Owned>(take map: Map<K, Item>) -> List<Item> {
+  var values = List<Item>()
+  for (_, value) in take map.into_list() { values.push(value) }
+  values
+}
 
-  claim @has_same_functions(before) and @has_same_withdrawals(before)
-  claim if before.is_valid() { @is_valid() }
-  claim if is_fair { @has_gained_all(before, all) }
-
-  for at, item in take items {
-    invariant if is_fair { @has_gained_all(before, all[..at]) }
-
-    proof if is_fair {
-      keys_are_unique(before)
-      keys_are_unique(self)
-    }
-
-    _ = @insert(item)
+// Puts the items whose keys are unknown in the reserve, and returns those keys, to be placed.
+fn ReserveSet.take_in(edit self, take items: List<Item>) -> List<K> {
+  var waiting = List<K>()
+  for item in take items {
+    key = @key_of(item)
+    if @refusal(key) is not none { continue }
+    waiting.push(@key_of(item))
+    _ = @reserve.put(key, item)
   }
+
+  waiting
+}
+
+// Says why an item with this key would be turned away.
+fn ReserveSet.refusal(self, key: K) -> Placement<K>? {
+  if @is_cleared(key) or @withdrawn.has(key) { return :withdrawn }
+  if @behind.has(key) or @reserve.has(key) { return :repeated }
+  none
+}
+
+// The keys of the members that have left, in order, and those that were listed behind them.
+data Gap<K> { left: List<K>, waiting: List<K> }
+
+// Withdraws the keys, but brings nothing back yet.
+fn ReserveSet.take_out(edit self, take keys: List<K>) -> Gap<K> {
+  has_member = keys.any(key => @behind.has(key))
+  waiting = @strike_out(keys)
+  if not has_member { return Gap { left: [], waiting } }
+
+  left = @member_keys().into_filtered(key => @withdrawn.has(key))
+  @items.retain(member => not @withdrawn.has(@key_of(member)))
+  Gap { left, waiting }
+}
+
+// Clears below the cut-off, but brings nothing back yet. Returns none if that's been done already.
+fn ReserveSet.take_out_below(edit self, take cut_off: K) -> Gap<K>? {
+  if @cut_off is some(highest) and cut_off <= highest { return none }
+
+  gap = @take_out(@keys_in_play_below(cut_off))
+  @withdrawn.retain(key => key >= cut_off)
+  forget_below(edit @behind, cut_off)
+  @cut_off = cut_off
+  gap
 }
 
 fn ReserveSet.member_keys(self) -> List<K> {
@@ -403,9 +341,10 @@ fn ReserveSet.strike_out(edit self, take keys: List<K>) -> List<K> {
   waiting
 }
 
-// Finds a new place for each of these keys that's still in reserve. The best go first, or a crowd
-// could become members, each scanning the rest, only for a later item to displace them all.
-fn ReserveSet.place_again(edit self, take keys: List<K>) {
+// Finds a place for each of these keys that's still in reserve, and returns those that became
+// members, in order. The best go first, or a crowd could become members, each scanning the rest,
+// only for a later item to displace them all.
+fn ReserveSet.place_again(edit self, take keys: List<K>) -> List<K> {
   contenders = @list_plainly_beaten(keys)
   @place_each(@best_first(contenders))
 }
@@ -448,8 +387,8 @@ fn first_difference<Item>(criteria: [Criterion<Item>], a: Item, b: Item) -> Comp
   :tied
 }
 
-// Places these keys of the reserve, in this order.
-fn ReserveSet.place_each(edit self, take keys: List<K>) {
+// Places these keys of the reserve one by one, and returns those that became members, in order.
+fn ReserveSet.place_each(edit self, take keys: List<K>) -> List<K> {
   spec before = old self
   spec is_fair = before.is_tidy()
     and before.is_lean()
@@ -461,6 +400,7 @@ fn ReserveSet.place_each(edit self, take keys: List<K>) {
     every x: Item { @is_in_play(x) == before.is_in_play(x) }
   }
 
+  var added = List<K>()
   for at, key in take keys {
     invariant @has_same_functions(before) and @has_same_withdrawals(before)
     invariant if is_fair { @is_tidy() }
@@ -481,8 +421,12 @@ fn ReserveSet.place_each(edit self, take keys: List<K>) {
     }
 
     prove if is_fair { start.has_gained(self, item) }
-    _ = @place(key, item)
+    if @place(@key_of(item), item) is :added(_) { added.push(key) }
   }
+
+  // If the comparisons are inconsistent, one that's added may be displaced by the next.
+  added.retain(key => @behind.has(key))
+  added.sorted()
 }
 
 // Makes an item a member, or lists it behind one that beats it. Its key mustn't be in the set.
