@@ -1,6 +1,6 @@
 // Checks that calls on large sets give the right answers in good time. It counts processor time,
 // since the scripts run side by side.
-import pareto { Comparison, ReserveSet, Withdrawal, prefer_lower }
+import pareto { Comparison, ParetoSet, ReserveSet, Withdrawal, prefer_lower }
 import random
 import unix { Process }
 
@@ -23,6 +23,14 @@ fn planner_of<K: Key + Ordered + Owned + Copy>(
   set
 }
 
+fn plain_set_of<K: Key + Ordered + Owned + Copy>(
+  journeys: [Journey<K>],
+) -> ParetoSet<Journey<K>, K> {
+  var set = ParetoSet<Journey<K>, K>.new(key_of, [by_fare, by_duration])
+  for journey in journeys { _ = set.insert(journey) }
+  set
+}
+
 data CheckFailed { rule: Text }
 
 fn check(holds: Bool, rule: Str) {
@@ -34,10 +42,14 @@ fn processor_ms() -> Int {
   (user + system) / 1000
 }
 
-fn in_time<E>(job: Str, limit_ms: Int, work: fn() fails E) {
+fn ms_spent<E>(work: fn() fails E) -> Int {
   start = processor_ms()
   work()
-  spent = processor_ms() - start
+  processor_ms() - start
+}
+
+fn in_time<E>(job: Str, limit_ms: Int, work: fn() fails E) {
+  spent = ms_spent(work)
   Console.print("{job}: {spent} ms, of {limit_ms} allowed")
   check(spent <= limit_ms, "{job} doesn't stall")
 }
@@ -124,6 +136,35 @@ fn check_merges() {
     reserve_size: 0,
     withdrawn: led.map(key_of),
   })
+}
+
+// None of these beats another, and their keys are in no order.
+fn trade_offs<K: Owned>(
+  count: Int,
+  edit rng: random.Rng,
+  key_for: fn(Int) -> K,
+) -> List<Journey<K>> {
+  var numbers = List.filled_by(count, at => at)
+  rng.shuffle(edit numbers)
+  List.filled_by(count, at => Journey { key: key_for(numbers[at]), fare: at, minutes: count - at })
+}
+
+fn name_for(number: Int) -> Text { "journey {100_000_000 + number}" }
+
+// Merging small searches takes at most three times as long as inserting their items.
+fn check_small_merges<K: Key + Ordered + Owned + Copy>(
+  job: Str,
+  journeys: [Journey<K>],
+  batch_size: Int,
+) {
+  var inserted = plain_set_of(journeys[..0]), merged = plain_set_of(journeys[..0])
+  filling = ms_spent(() => inserted = plain_set_of(journeys))
+  in_time("merging {job}, {batch_size} at a time", 3 * filling, () => {
+    for batch in journeys.chunks(batch_size) { merged.merge(plain_set_of(batch)) }
+  })
+
+  check(merged == inserted, "merging gives what inserting does")
+  check(merged.items == journeys.sorted_by(key_of), "all are members, in order of key")
 }
 
 // These cases are drawn. However the journeys lie, and whatever order they and their keys are in, a
@@ -228,4 +269,8 @@ fn main() {
 
   check_comebacks()
   check_merges()
+
+  var rng = random.new(1)
+  named = trade_offs(20_000, edit rng, name_for)
+  check_small_merges("20,000 names", named, 1)
 }
