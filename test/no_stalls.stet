@@ -138,15 +138,9 @@ fn check_merges() {
   })
 }
 
-// None of these beats another, and their keys are in no order.
-fn trade_offs<K: Owned>(
-  count: Int,
-  edit rng: random.Rng,
-  key_for: fn(Int) -> K,
-) -> List<Journey<K>> {
-  var numbers = List.filled_by(count, at => at)
-  rng.shuffle(edit numbers)
-  List.filled_by(count, at => Journey { key: key_for(numbers[at]), fare: at, minutes: count - at })
+// Returns a journey for each key. None of them beats another.
+fn trade_offs<K: Copy + Owned>(keys: [K]) -> List<Journey<K>> {
+  List.filled_by(keys.size, at => Journey { key: keys[at], fare: at, minutes: keys.size - at })
 }
 
 fn name_for(number: Int) -> Text { "journey {100_000_000 + number}" }
@@ -165,6 +159,12 @@ fn check_small_merges<K: Key + Ordered + Owned + Copy>(
 
   check(merged == inserted, "merging gives what inserting does")
   check(merged.items == journeys.sorted_by(key_of), "all are members, in order of key")
+}
+
+fn check_small_calls() {
+  var rng = random.new(1), names = List.filled_by(20_000, name_for)
+  rng.shuffle(edit names)
+  check_small_merges("20,000 names", trade_offs(names), 1)
 }
 
 // These cases are drawn. However the journeys lie, and whatever order they and their keys are in, a
@@ -261,16 +261,32 @@ fn check_drawn_merge(seed: Int) {
   check_merge("drawn merge {seed}", a, b, drawn_limit_ms, expected)
 }
 
+// On a set with many members, a small call costs about what inserting its items does, whatever the
+// type and order of the keys.
+fn check_drawn_small_calls<K: Key + Ordered + Owned + Copy>(
+  job: Str,
+  edit rng: random.Rng,
+  key_for: fn(Int) -> K,
+) {
+  for batch_size in [1, 1, 2 + rng.below(3), 5 + rng.below(200)] {
+    var keys = List.filled_by(10_000, key_for)
+    reorder(edit keys, edit rng)
+    check_small_merges(job, trade_offs(keys), batch_size)
+  }
+}
+
 fn main() {
   for seed in 0..draw_count {
     check_drawn_comeback(seed)
     check_drawn_merge(seed)
   }
 
+  var rng = random.new(1)
+  check_drawn_small_calls("drawn numbers", edit rng, number => number)
+  check_drawn_small_calls("drawn names", edit rng, name_for)
+  check_drawn_small_calls("drawn pairs", edit rng, number => (number / 10, name_for(number)))
+
   check_comebacks()
   check_merges()
-
-  var rng = random.new(1)
-  named = trade_offs(20_000, edit rng, name_for)
-  check_small_merges("20,000 names", named, 1)
+  check_small_calls()
 }
