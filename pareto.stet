@@ -178,7 +178,9 @@ pub fn ParetoSet.merge(edit self, take other: ParetoSet<Item, K>) fails Differen
   interleave(edit @items, newcomers, @key_of)
 }
 
-// Joins two lists that are in order of key, and have no key in common.
+// Joins two lists that are in order of key, and have no key in common. A sort would make every
+// member's key, however few the newcomers. Moving members costs less than the scans before this
+// did.
 fn interleave<Item, K: Ordered>(
   edit items: List<Item>,
   take more: List<Item>,
@@ -196,8 +198,12 @@ fn interleave<Item, K: Ordered>(
     is_in_key_order(items, key_of)
   }
 
-  items.append(more)
-  items.sort_by(key_of)
+  var settled = 0
+  for item in take more {
+    at = settled + position(items[settled..], key_of, key_of(item))
+    items.insert(at, item)
+    settled = at + 1
+  }
 }
 
 // Returns the item with this key, from a list that's in order of key.
