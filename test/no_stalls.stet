@@ -161,10 +161,30 @@ fn check_small_merges<K: Key + Ordered + Owned + Copy>(
   check(merged.items == journeys.sorted_by(key_of), "all are members, in order of key")
 }
 
+// Emptying a set with nothing in reserve takes at most three times as long as filling it.
+fn check_small_withdrawals<K: Key + Ordered + Owned + Copy>(
+  job: Str,
+  journeys: [Journey<K>],
+  batch_size: Int,
+) {
+  var set = planner_of(journeys[..0])
+  filling = ms_spent(() => set = planner_of(journeys))
+  in_time("withdrawing {job}, {batch_size} at a time", 3 * filling, () => {
+    for batch in journeys.chunks(batch_size) {
+      keys = batch.map(key_of)
+      report = set.withdraw(keys)
+      check(report.left == keys.sorted() and report.came_back.is_empty(), "just those leave")
+    }
+  })
+
+  check(set.items.is_empty() and set.reserve_size() == 0, "the set ends empty")
+}
+
 fn check_small_calls() {
   var rng = random.new(1), names = List.filled_by(20_000, name_for)
   rng.shuffle(edit names)
   check_small_merges("20,000 names", trade_offs(names), 1)
+  check_small_withdrawals("20,000 names", trade_offs(names), 1)
 }
 
 // These cases are drawn. However the journeys lie, and whatever order they and their keys are in, a
