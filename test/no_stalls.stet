@@ -140,7 +140,7 @@ fn check_merges() {
 
 // Returns a journey for each key. None of them beats another.
 fn trade_offs<K: Copy + Owned>(keys: [K]) -> List<Journey<K>> {
-  List.filled_by(keys.size, at => Journey { key: keys[at], fare: at, minutes: keys.size - at })
+  List.filled_by(keys.size, at => Journey { key: keys[at], fare: 2 * at, minutes: -at })
 }
 
 fn name_for(number: Int) -> Text { "journey {100_000_000 + number}" }
@@ -291,8 +291,35 @@ fn check_drawn_small_calls<K: Key + Ordered + Owned + Copy>(
   for batch_size in [1, 1, 2 + rng.below(3), 5 + rng.below(200)] {
     var keys = List.filled_by(10_000, key_for)
     reorder(edit keys, edit rng)
-    check_small_merges(job, trade_offs(keys), batch_size)
+    journeys = trade_offs(keys)
+    check_small_merges(job, journeys, batch_size)
+    check_small_withdrawals(job, journeys, batch_size)
+    check_small_comebacks(job, journeys, batch_size)
   }
+}
+
+// Each journey of the second half is changed to wait behind one of the first half.
+fn check_small_comebacks<K: Key + Ordered + Owned + Copy>(
+  job: Str,
+  journeys: [Journey<K>],
+  batch_size: Int,
+) {
+  half = journeys.size / 2
+  spares = List.filled_by(half, at => Journey {
+    ..journeys[at],
+    key: journeys[half + at].key,
+    fare: journeys[at].fare + 1,
+  })
+
+  var set = planner_of(journeys[..0])
+  filling = ms_spent(() => set = planner_of(journeys[..half] + spares))
+  in_time("replacing {job}, {batch_size} at a time", 5 * filling, () => {
+    for at in 0..half by batch_size {
+      end = min(at + batch_size, half)
+      report = set.withdraw(journeys[at..end].map(key_of))
+      check(report.came_back == spares[at..end].map(key_of).sorted(), "just their spares come back")
+    }
+  })
 }
 
 fn main() {
