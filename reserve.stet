@@ -280,13 +280,38 @@ data Gap<K> { left: List<K>, waiting: List<K> }
 
 // Withdraws the keys, but brings nothing back yet.
 fn ReserveSet.take_out(edit self, take keys: List<K>) -> Gap<K> {
-  has_member = keys.any(key => @behind.has(key))
+  left = @members_among(keys)
   waiting = @strike_out(keys)
-  if not has_member { return Gap { left: [], waiting } }
+  if left.size <= max_single_removals {
+    remove_each(edit @items, @key_of, left)
+  } else {
+    @items.retain(member => not @withdrawn.has(@key_of(member)))
+  }
 
-  left = @member_keys().into_filtered(key => @withdrawn.has(key))
-  @items.retain(member => not @withdrawn.has(@key_of(member)))
   Gap { left, waiting }
+}
+
+// Moving the later members down this many times costs about as much as making each member's key.
+const max_single_removals = 32
+
+// Returns those of the keys that are members', each once and in order.
+fn ReserveSet.members_among(self, keys: [K]) -> List<K> {
+  var found = List<K>()
+  for key in keys {
+    if @behind.has(key) and @get(key) is some(member) { found.push(@key_of(member)) }
+  }
+
+  found.sort()
+  found.dedup()
+  found
+}
+
+// Removes the items with these keys from a list that's in order of key.
+fn remove_each<Item, K: Ordered>(edit items: List<Item>, key_of: fn(Item) -> K, keys: [K]) {
+  for key in keys {
+    at = position(items, key_of, key)
+    if at < items.size and key_of(items[at]) == key { _ = items.remove(at) }
+  }
 }
 
 // Clears below the cut-off, but brings nothing back yet. Returns none if that's been done already.
@@ -300,13 +325,6 @@ fn ReserveSet.take_out_below(edit self, take cut_off: K) -> Gap<K>? {
   gap
 }
 
-fn ReserveSet.member_keys(self) -> List<K> {
-  claim every key: K { result.has(key) == @has_member(key) }
-  claim if is_in_key_order(@items, @key_of) { is_rising(result) }
-
-  @items.map(member => @key_of(member))
-}
-
 fn ReserveSet.is_cleared(self, key: K) -> Bool { @cut_off is some(cut_off) and key < cut_off }
 
 fn ReserveSet.keys_in_play_below(self, cut_off: K) -> List<K> {
@@ -316,7 +334,7 @@ fn ReserveSet.keys_in_play_below(self, cut_off: K) -> List<K> {
   }
 
   // A key needn't be copyable, so it's made again from its item.
-  var keys = @member_keys()
+  var keys = @items[..position(@items, @key_of, cut_off)].map(member => @key_of(member))
   for key, item in @reserve {
     if key < cut_off { keys.push(@key_of(item)) }
   }
@@ -598,6 +616,7 @@ fn forget_below<K: Key + Ordered + Owned>(edit behind: Map<K, List<K>>, cut_off:
   }
 
   for _, edit keys in behind {
+    if keys.is_empty() { continue }
     keys.retain(key => key >= cut_off)
 
     // No other member could use this room, so each would otherwise keep the most that it ever had.

@@ -180,11 +180,24 @@ fn check_small_withdrawals<K: Key + Ordered + Owned + Copy>(
   check(set.items.is_empty() and set.reserve_size() == 0, "the set ends empty")
 }
 
+// So does clearing out its members one by one.
+fn check_small_clearings(job: Str, journeys: [Journey<Text>]) {
+  var set = planner_of(journeys[..0])
+  filling = ms_spent(() => set = planner_of(journeys))
+  keys = set.items.map(key_of)
+  in_time("clearing {job}, 1 at a time", 3 * filling, () => {
+    for at in 1..keys.size {
+      check(set.clear_below(keys[at]).left == [keys[at - 1]], "just one leaves")
+    }
+  })
+}
+
 fn check_small_calls() {
   var rng = random.new(1), names = List.filled_by(20_000, name_for)
   rng.shuffle(edit names)
   check_small_merges("20,000 names", trade_offs(names), 1)
   check_small_withdrawals("20,000 names", trade_offs(names), 1)
+  check_small_clearings("20,000 names", trade_offs(names))
 }
 
 // These cases are drawn. However the journeys lie, and whatever order they and their keys are in, a
@@ -298,7 +311,8 @@ fn check_drawn_small_calls<K: Key + Ordered + Owned + Copy>(
   }
 }
 
-// Each journey of the second half is changed to wait behind one of the first half.
+// Each journey of the second half is changed to wait behind one of the first half. Bringing those
+// back takes at most three times as long as inserting as many new members.
 fn check_small_comebacks<K: Key + Ordered + Owned + Copy>(
   job: Str,
   journeys: [Journey<K>],
@@ -311,9 +325,13 @@ fn check_small_comebacks<K: Key + Ordered + Owned + Copy>(
     fare: journeys[at].fare + 1,
   })
 
-  var set = planner_of(journeys[..0])
-  filling = ms_spent(() => set = planner_of(journeys[..half] + spares))
-  in_time("replacing {job}, {batch_size} at a time", 5 * filling, () => {
+  var set = planner_of(journeys[..half] + spares), grown = planner_of(journeys[..half])
+  inserting = ms_spent(() => {
+    for one in journeys[half..] { _ = grown.insert(one) }
+  })
+
+  check(grown.items.size == journeys.size, "every trade-off is kept")
+  in_time("replacing {job}, {batch_size} at a time", 3 * inserting, () => {
     for at in 0..half by batch_size {
       end = min(at + batch_size, half)
       report = set.withdraw(journeys[at..end].map(key_of))

@@ -1,5 +1,5 @@
-// The proofs use Ints as keys. Other types matter because a merge sorts by key, which std does in
-// its own way for each type and size, and `get` then has to find the members with `<`.
+// The proofs use Ints as keys. Other types matter because a report's keys are sorted, which std
+// does in its own way for each type and size, while the members are kept in order with `<`.
 import pareto { ParetoSet, ReserveSet, Withdrawal, prefer_lower }
 
 fn itself<K: Copy + Owned>(key: K) -> K { key }
@@ -19,6 +19,7 @@ fn check_merge<K: Key + Ordered + Owned + Copy>(keys: [K]) {
   expect keys.all(key => set.get(key) is some(found) and found == key)
   check_withdrawal(keys, set.items)
   check_clearing(keys, set.items)
+  check_mass_withdrawal(keys, set.items)
 }
 
 // A set with a reserve also hashes its keys.
@@ -29,6 +30,19 @@ fn check_withdrawal<K: Key + Ordered + Owned + Copy>(keys: [K], in_order: [K]) {
     expect set.reserve_size() == in_order.size - at - 1
     next = in_order[at + 1..].first_items(1)
     expect set.withdraw([key]) == Withdrawal { left: [key], came_back: next }
+  }
+}
+
+// With no criteria, every key is a member's. A few members are removed in one way, and many in
+// another. Each key is given twice.
+fn check_mass_withdrawal<K: Key + Ordered + Owned + Copy>(keys: [K], in_order: [K]) {
+  for count in [2, 32, 33, 300] {
+    var set = ReserveSet<K, K>.new(itself, [])
+    for key in keys { _ = set.insert(key) }
+    gone = keys.first_items(count)
+    left = in_order.filter(key => gone.has(key))
+    expect set.withdraw(gone.repeat(2)) == Withdrawal { left, came_back: [] }
+    expect set.items == in_order.filter(key => not gone.has(key))
   }
 }
 
