@@ -44,6 +44,21 @@ sed -n '/^```stet$/,/^```$/p' "$package/README.md" | grep -v '^```' > examples
 stet test src/readme.tests > log 2>&1 || fail "the README's examples pass"
 grep -qw '3 tests' log || fail "the README's examples are run"
 
+# Users copy the README's planner, so its key function is tried on journeys that it doesn't show.
+planner_key=$(sed -n 's/.*ReserveSet.new(\([a-z_]*\), \[by_its_fare.*/\1/p' examples)
+cat >> src/readme.tests << END
+
+test "two journeys that leave together are both considered" {
+  train = Departure { time: 600, journey: Journey { name: "train", fare: 50, minutes: 120 } }
+  bus = Departure { time: 600, journey: Journey { name: "bus", fare: 10, minutes: 120 } }
+  var best = ReserveSet.new($planner_key, [by_its_fare, by_its_duration])
+  _ = best.insert(train)
+  _ = best.insert(bus)
+  expect best.items == [bus] and best.reserve_size() == 1
+}
+END
+stet test src/readme.tests > log 2>&1 || fail "the README's planner loses no journey"
+
 # Every proof takes it that only the set's own calls change it.
 for misuse in 'set.items.push(1)' 'set.criteria.clear()' 'set.key_of = itself'; do
   cat > src/main.stet << END
