@@ -56,6 +56,14 @@ test "two journeys that leave together are both considered" {
   _ = best.insert(bus)
   expect best.items == [bus] and best.reserve_size() == 1
 }
+
+test "keys tell journeys apart, and put them in order of time" (a: Departure, b: Departure) {
+  for other in [b, Departure { ..b, time: a.time }, Departure { ..a, time: b.time }] {
+    is_same = a.time == other.time and a.journey.name == other.journey.name
+    expect ($planner_key(a) == $planner_key(other)) == is_same
+    expect a.time >= other.time or $planner_key(a) < $planner_key(other)
+  }
+}
 END
 stet test src/readme.tests > log 2>&1 || fail "the README's planner loses no journey"
 
