@@ -108,25 +108,31 @@ direction, doesn't compile.
 
 ## Clearing out old keys
 If a set runs for a long time, key its items so that the old ones come first, and call `clear_below`
-regularly. This planner keys its journeys by departure time, and clears out those that have left:
+regularly. This planner clears out the journeys that have left, so each key starts with the time of
+departure. It has the name too, or the second of two journeys that leave together would be turned
+away as a repeat:
 
 ```stet
 data Departure { time: Int, journey: Journey }
 
-fn time_of(departure: Departure) -> Int { departure.time }
+fn time_and_name(departure: Departure) -> (Int, Text) { (departure.time, departure.journey.name) }
 fn by_its_fare(a: Departure, b: Departure) -> Comparison { by_fare(a.journey, b.journey) }
 fn by_its_duration(a: Departure, b: Departure) -> Comparison { by_duration(a.journey, b.journey) }
 
-test "the coach comes back when the train has left" {
-  train = Departure { time: 600, journey: Journey { name: "train", fare: 25, minutes: 120 } }
+test "the coach comes back when the bus has left" {
+  train = Departure { time: 600, journey: Journey { name: "train", fare: 50, minutes: 120 } }
+  bus = Departure { time: 600, journey: Journey { name: "bus", fare: 10, minutes: 120 } }
   coach = Departure { time: 700, journey: Journey { name: "coach", fare: 25, minutes: 240 } }
 
-  var best = ReserveSet.new(time_of, [by_its_fare, by_its_duration])
+  var best = ReserveSet.new(time_and_name, [by_its_fare, by_its_duration])
   _ = best.insert(train)
-  expect best.insert(coach) == :beaten_by(600)
+  expect best.insert(bus) == :added([(600, "train")])
+  expect best.insert(coach) == :beaten_by((600, "bus"))
 
-  expect best.clear_below(700) == Withdrawal { left: [600], came_back: [700] }
-  expect best.items == [coach]
+  // No name comes before "", so this clears just the journeys that leave before 700.
+  report = best.clear_below((700, ""))
+  expect report.left == [(600, "bus")] and report.came_back == [(700, "coach")]
+  expect best.items == [coach] and best.reserve_size() == 0
   expect best.insert(train) == :withdrawn
 }
 ```
