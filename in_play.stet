@@ -127,7 +127,7 @@ pub spec fn ReserveSet.is_tidy(self) -> Bool {
 }
 
 // The key is in reserve, but isn't listed behind a member that beats it. That's only so in the
-// middle of a withdrawal.
+// middle of a withdrawal, a clearing or a merge.
 pub spec fn ReserveSet.is_stranded(self, key: K) -> Bool {
   @reserve.get(key) is some(item) and not any member in @items {
     beats(@criteria, member, item) and is_listed(@behind, @key_of(member), key)
@@ -170,7 +170,7 @@ pub proof fn cleared_keys_are_forgotten<Item: Owned, K: Key + Ordered + Owned>(
 
 // A key is in play exactly when an item with that key is, and then only one is.
 proof fn keys_are_unique<Item: Owned, K: Key + Ordered + Owned>(set: ReserveSet<Item, K>) {
-  require set.is_valid()
+  require set.is_tidy()
 
   claim every key: K {
     set.has_in_play(key) == any x: Item { set.is_in_play(x) and set.key_of(x) == key }
@@ -193,6 +193,59 @@ spec fn ReserveSet.has_gained_all(self, before: ReserveSet<Item, K>, items: [Ite
         or (holds(items, x)
           and not before.has_in_play(@key_of(x))
           and not @is_withdrawn(@key_of(x))))
+  }
+}
+
+// The set is valid, except that keys may be stranded. Those that weren't before are all waiting.
+spec fn ReserveSet.has_stranded_only(self, before: ReserveSet<Item, K>, waiting: [K]) -> Bool {
+  @is_tidy() and @is_lean() and every key: K {
+    not @is_stranded(key) or before.is_stranded(key) or waiting.has(key)
+  }
+}
+
+// The same items are in play, none of these keys is stranded, and no other has become so.
+spec fn ReserveSet.has_placed(self, before: ReserveSet<Item, K>, keys: [K]) -> Bool {
+  @is_tidy()
+    and @is_lean()
+    and (every key: K {
+      not @is_stranded(key) or (before.is_stranded(key) and not keys.has(key))
+    })
+    and every x: Item { @is_in_play(x) == before.is_in_play(x) }
+}
+
+// What's in play is what was before, less what's now withdrawn.
+spec fn ReserveSet.has_lost_the_withdrawn(self, before: ReserveSet<Item, K>) -> Bool {
+  every x: Item {
+    @is_in_play(x) == (before.is_in_play(x) and not @is_withdrawn(@key_of(x)))
+  }
+}
+
+// What's withdrawn has left play, nothing has come back, and the gap lists the members that left.
+spec fn ReserveSet.has_gap(self, before: ReserveSet<Item, K>, gap: Gap<K>) -> Bool {
+  @has_stranded_only(before, gap.waiting)
+    and @has_lost_the_withdrawn(before)
+    and (every key: K {
+      @has_member(key) == (before.has_member(key) and not @is_withdrawn(key))
+    })
+    and lists_members_lost(gap.left, before, self)
+}
+
+// Nothing that comes back displaces a member, since both were in play before.
+proof fn only_the_withdrawn_leave<Item: Owned, K: Key + Ordered + Owned>(
+  before: ReserveSet<Item, K>,
+  after: ReserveSet<Item, K>,
+) {
+  require before.is_valid(), after.is_valid(), after.has_same_functions(before)
+  require after.has_lost_the_withdrawn(before)
+
+  claim every key: K {
+    if before.has_member(key) { after.has_member(key) == not after.is_withdrawn(key) }
+  }
+
+  members_are_the_unbeaten(before)
+  members_are_the_unbeaten(after)
+  prove every member in before.items {
+    after.is_withdrawn(after.key_of(member)) or holds(after.items, member)
   }
 }
 

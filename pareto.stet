@@ -186,21 +186,39 @@ fn interleave<Item, K: Ordered>(
   take more: List<Item>,
   key_of: fn(Item) -> K,
 ) {
+  spec incoming = old more
+  spec is_fair = is_in_key_order(old items, key_of)
+    and is_in_key_order(incoming, key_of)
+    and every a in old items {
+      every b in incoming { key_of(a) != key_of(b) }
+    }
+
   claim every x: Item {
-    holds(items, x) == (holds(old items, x) or holds(old more, x))
+    holds(items, x) == (holds(old items, x) or holds(incoming, x))
   }
 
-  claim if is_in_key_order(old items, key_of)
-      and is_in_key_order(old more, key_of)
-      and (every a in old items {
-        every b in old more { key_of(a) != key_of(b) }
-      }) {
-    is_in_key_order(items, key_of)
-  }
+  claim if is_fair { is_in_key_order(items, key_of) }
 
   var settled = 0
-  for item in take more {
+  for done, item in take more {
+    invariant 0 <= settled <= items.size
+    invariant every x: Item {
+      holds(items, x) == (holds(old items, x) or holds(incoming[..done], x))
+    }
+
+    invariant if is_fair { is_in_key_order(items, key_of) }
+    invariant settled == 0 or (done > 0 and identical(items[settled - 1], incoming[done - 1]))
+
+    prove if is_fair {
+      every x in items { key_of(x) != key_of(item) }
+    }
+
+    prove if is_fair { is_in_key_order(items[settled..], key_of) }
     at = settled + position(items[settled..], key_of, key_of(item))
+    prove if is_fair {
+      every i, x in items { (key_of(x) < key_of(item)) == (i < at) }
+    }
+
     items.insert(at, item)
     settled = at + 1
   }

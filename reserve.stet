@@ -61,7 +61,7 @@ pub fn ReserveSet.new(
 pub fn ReserveSet.get(self, key: K) -> read Item? {
   claim terminates
   claim if result is some(found) { holds(@items, found) and @key_of(found) == key }
-  claim if @is_valid() { (result is not none) == @has_member(key) }
+  claim if @is_tidy() { (result is not none) == @has_member(key) }
 
   find_member(@items, @key_of, key)
 }
@@ -144,7 +144,9 @@ pub fn ReserveSet.withdraw(edit self, take keys: List<K>) -> Withdrawal<K> {
   claim if was_valid { lists_members_lost(result.came_back, self, before) }
 
   Gap { left, waiting } = @take_out(keys)
-  Withdrawal { left, came_back: @place_again(waiting) }
+  came_back = @place_again(waiting)
+  proof if was_valid { only_the_withdrawn_leave(before, self) }
+  Withdrawal { left, came_back }
 }
 
 // Withdraws every key below the cut-off, even those that the set has never seen, and stops
@@ -178,9 +180,23 @@ pub fn ReserveSet.clear_below(edit self, take cut_off: K) -> Withdrawal<K> {
 
   claim if before.is_cleared_up_to(old cut_off) { identical(self, before) }
 
+  if not @is_new_cut_off(cut_off) {
+    // An earlier clearing has left nothing in play below this cut-off.
+    prove if was_valid {
+      every key: K { not (@has_in_play(key) and key < cut_off) }
+    }
+
+    prove every x: Item {
+      if @is_in_play(x) { @has_in_play(@key_of(x)) }
+    }
+
+    return Withdrawal { left: [], came_back: [] }
+  }
+
   Gap { left, waiting } = @take_out_below(cut_off)
-    else return Withdrawal { left: [], came_back: [] }
-  Withdrawal { left, came_back: @place_again(waiting) }
+  came_back = @place_again(waiting)
+  proof if was_valid { only_the_withdrawn_leave(before, self) }
+  Withdrawal { left, came_back }
 }
 
 // Leaves the set as if it had been given the other set's insertions, withdrawals and clearings too.
@@ -236,13 +252,49 @@ pub fn ReserveSet.merge(edit self, take other: ReserveSet<Item, K>) fails Differ
   // Nothing comes back until all that will be in play is known. Otherwise a crowd could become
   // members, only to be withdrawn or displaced by the merge's next step.
   var waiting = List<K>()
-  if take other.cut_off is some(cut_off) and @take_out_below(cut_off) is some(gap) {
-    waiting = gap.waiting
+  if take other.cut_off is some(cut_off) and @is_new_cut_off(cut_off) {
+    waiting = @take_out_below(cut_off).waiting
+  }
+
+  prove if was_valid {
+    @has_stranded_only(before, waiting) and @has_lost_the_withdrawn(before)
   }
 
   join(edit waiting, @take_out((take other.withdrawn).into_list()).waiting)
+  spec emptied = self
+  prove if was_valid {
+    @has_stranded_only(before, waiting) and @has_lost_the_withdrawn(before)
+  }
+
   their_members = @take_in(take theirs.items)
-  join(edit waiting, @take_in(into_values(take other.reserve)))
+  spec midway = self
+  their_reserve = into_values(take other.reserve)
+  spec spares = their_reserve
+  prove if is_fair {
+    every x: Item { holds(their_reserve, x) == given.is_in_reserve(x) }
+  }
+
+  proof if is_fair {
+    keys_are_unique(given)
+    keys_are_unique(before)
+    keys_are_unique(emptied)
+    keys_are_unique(midway)
+  }
+
+  prove if is_fair { keys_agree(given.items, given.items, @key_of) }
+  prove if is_fair { keys_agree(spares, spares, @key_of) }
+  join(edit waiting, @take_in(their_reserve))
+  prove if is_fair { midway.has_gained_all(emptied, given.items) }
+  prove if is_fair { @has_gained_all(midway, spares) }
+  prove if is_fair {
+    every x: Item {
+      @is_in_play(x)
+        == (emptied.is_in_play(x)
+          or (given.is_in_play(x)
+            and not emptied.has_in_play(@key_of(x))
+            and not @is_withdrawn(@key_of(x))))
+    }
+  }
 
   // Their members go first, since those usually beat most of their reserve.
   _ = @place_each(their_members)
@@ -250,19 +302,51 @@ pub fn ReserveSet.merge(edit self, take other: ReserveSet<Item, K>) fails Differ
 }
 
 fn into_values<K: Key + Owned, Item: Owned>(take map: Map<K, Item>) -> List<Item> {
+  spec entries = (old map).entry_list()
+
+  claim every x: Item {
+    holds(result, x) == any entry in entries { identical(entry.value, x) }
+  }
+
   var values = List<Item>()
-  for (_, value) in take map.into_list() { values.push(value) }
+  for at, (_, value) in take map.into_list() {
+    invariant every x: Item {
+      holds(values, x) == any entry in entries[..at] { identical(entry.value, x) }
+    }
+
+    values.push(value)
+  }
+
   values
 }
 
 // Puts the items whose keys are unknown in the reserve, and returns those keys, to be placed.
 fn ReserveSet.take_in(edit self, take items: List<Item>) -> List<K> {
+  spec before = old self
+  spec all = old items
+  spec is_fair = before.is_tidy() and before.is_lean()
+  spec are_unique = is_fair and keys_agree(all, all, before.key_of)
+
+  claim @has_same_functions(before) and @has_same_withdrawals(before)
+  claim if is_fair { @has_stranded_only(before, result) }
+  claim if are_unique { @has_gained_all(before, all) }
+
   var waiting = List<K>()
-  for item in take items {
+  for at, item in take items {
+    invariant if is_fair { @has_stranded_only(before, waiting) }
+    invariant if are_unique { @has_gained_all(before, all[..at]) }
+
+    proof if is_fair {
+      keys_are_unique(before)
+      keys_are_unique(self)
+    }
+
+    spec start = self
     key = @key_of(item)
     if @refusal(key) is not none { continue }
     waiting.push(@key_of(item))
     _ = @reserve.put(key, item)
+    prove if is_fair { @has_gained(start, all[at]) }
   }
 
   waiting
@@ -280,6 +364,16 @@ data Gap<K> { left: List<K>, waiting: List<K> }
 
 // Withdraws the keys, but brings nothing back yet.
 fn ReserveSet.take_out(edit self, take keys: List<K>) -> Gap<K> {
+  spec before = old self
+  spec is_fair = before.is_tidy() and before.is_lean()
+
+  claim @has_same_functions(before) and identical(@cut_off, before.cut_off)
+  claim every key: K {
+    @is_withdrawn(key) == (before.is_withdrawn(key) or (old keys).has(key))
+  }
+
+  claim if is_fair { @has_gap(before, result) }
+
   left = @members_among(keys)
   waiting = @strike_out(keys)
   if left.size <= max_single_removals {
@@ -288,6 +382,22 @@ fn ReserveSet.take_out(edit self, take keys: List<K>) -> Gap<K> {
     @items.retain(member => not @withdrawn.has(@key_of(member)))
   }
 
+  prove if is_fair { is_in_key_order(@items, @key_of) }
+  prove if is_fair {
+    every x: Item {
+      holds(@items, x) == (holds(before.items, x) and not (old keys).has(@key_of(x)))
+    }
+  }
+
+  prove if is_fair {
+    every key: K {
+      @has_member(key) == (before.has_member(key) and not @is_withdrawn(key))
+    }
+  }
+
+  prove if is_fair { @is_tidy() and @is_lean() }
+  prove if is_fair { @has_stranded_only(before, waiting) }
+  prove if is_fair { @has_lost_the_withdrawn(before) }
   Gap { left, waiting }
 }
 
@@ -296,36 +406,95 @@ const max_single_removals = 32
 
 // Returns those of the keys that are members', each once and in order.
 fn ReserveSet.members_among(self, keys: [K]) -> List<K> {
+  claim is_rising(result)
+  claim if @is_tidy() {
+    every key: K { result.has(key) == (keys.has(key) and @has_member(key)) }
+  }
+
   var found = List<K>()
-  for key in keys {
+  for at, key in keys {
+    invariant if @is_tidy() {
+      every k: K { found.has(k) == (keys[..at].has(k) and @has_member(k)) }
+    }
+
     if @behind.has(key) and @get(key) is some(member) { found.push(@key_of(member)) }
   }
 
-  found.sort()
-  found.dedup()
-  found
+  sorted_without_repeats(found)
+}
+
+fn sorted_without_repeats<K: Ordered + Owned>(take keys: List<K>) -> List<K> {
+  claim is_rising(result) and every key: K { result.has(key) == (old keys).has(key) }
+
+  keys.sort()
+  keys.dedup()
+  keys
 }
 
 // Removes the items with these keys from a list that's in order of key.
 fn remove_each<Item, K: Ordered>(edit items: List<Item>, key_of: fn(Item) -> K, keys: [K]) {
-  for key in keys {
+  spec was_in_order = is_in_key_order(old items, key_of)
+
+  claim if was_in_order { is_in_key_order(items, key_of) }
+  claim if was_in_order {
+    every x: Item {
+      holds(items, x) == (holds(old items, x) and not keys.has(key_of(x)))
+    }
+  }
+
+  for done, key in keys {
+    invariant if was_in_order { is_in_key_order(items, key_of) }
+    invariant if was_in_order {
+      every x: Item {
+        holds(items, x) == (holds(old items, x) and not keys[..done].has(key_of(x)))
+      }
+    }
+
     at = position(items, key_of, key)
     if at < items.size and key_of(items[at]) == key { _ = items.remove(at) }
   }
 }
 
-// Clears below the cut-off, but brings nothing back yet. Returns none if that's been done already.
-fn ReserveSet.take_out_below(edit self, take cut_off: K) -> Gap<K>? {
-  if @cut_off is some(highest) and cut_off <= highest { return none }
+// Clears below a higher cut-off than the set's, but brings nothing back yet.
+fn ReserveSet.take_out_below(edit self, take cut_off: K) -> Gap<K> {
+  proved require not @is_cleared_up_to(cut_off)
+  spec before = old self
+  spec is_fair = before.is_tidy() and before.is_lean()
+
+  claim @has_same_functions(before) and @cut_off == old cut_off
+  claim every key: K {
+    @is_withdrawn(key) == (before.is_withdrawn(key) or key < old cut_off)
+  }
+
+  claim if is_fair { @has_gap(before, result) }
 
   gap = @take_out(@keys_in_play_below(cut_off))
+  spec emptied = self
+  prove if is_fair {
+    every key: K { not (@has_in_play(key) and key < cut_off) }
+  } by {
+    keys_are_unique(before)
+    keys_are_unique(self)
+  }
+
   @withdrawn.retain(key => key >= cut_off)
   forget_below(edit @behind, cut_off)
   @cut_off = cut_off
+
+  // No key that was forgotten is in play, so none is stranded.
+  prove if is_fair { @is_tidy() }
+  prove if is_fair {
+    every key: K { not @is_stranded(key) or emptied.is_stranded(key) }
+  }
+
   gap
 }
 
 fn ReserveSet.is_cleared(self, key: K) -> Bool { @cut_off is some(cut_off) and key < cut_off }
+
+fn ReserveSet.is_new_cut_off(self, cut_off: K) -> Bool {
+  not (@cut_off is some(highest) and cut_off <= highest)
+}
 
 fn ReserveSet.keys_in_play_below(self, cut_off: K) -> List<K> {
   claim every key in result { key < cut_off }
@@ -363,6 +532,14 @@ fn ReserveSet.strike_out(edit self, take keys: List<K>) -> List<K> {
 // members, in order. The best go first, or a crowd could become members, each scanning the rest,
 // only for a later item to displace them all.
 fn ReserveSet.place_again(edit self, take keys: List<K>) -> List<K> {
+  spec before = old self
+  spec is_fair = before.is_tidy() and before.is_lean()
+
+  claim @has_same_functions(before) and @has_same_withdrawals(before)
+  claim if is_fair {
+    @has_placed(before, old keys) and lists_members_lost(result, self, before)
+  }
+
   contenders = @list_plainly_beaten(keys)
   @place_each(@best_first(contenders))
 }
@@ -370,12 +547,47 @@ fn ReserveSet.place_again(edit self, take keys: List<K>) -> List<K> {
 // Lists each item behind a member that beats it, if a few tries find one, and returns the other
 // keys that are in reserve. Most items then needn't be sorted.
 fn ReserveSet.list_plainly_beaten(edit self, take keys: List<K>) -> List<K> {
+  spec before = old self
+  spec is_fair = before.is_tidy() and before.is_lean()
+
+  claim identical(self, ReserveSet { ..before, behind: @behind, turn: @turn })
+  claim if is_fair { @is_tidy() and @is_lean() }
+  claim if is_fair {
+    every k: K {
+      if @is_stranded(k) {
+        before.is_stranded(k) and (result.has(k) or not (old keys).has(k))
+      }
+    }
+  }
+
   var rest = List<K>()
-  for key in take keys {
+  for done, key in take keys {
+    invariant if is_fair { @is_tidy() and @is_lean() }
+    invariant if is_fair {
+      every k: K {
+        if @is_stranded(k) {
+          before.is_stranded(k) and (rest.has(k) or not (old keys)[..done].has(k))
+        }
+      }
+    }
+
+    spec start = self
     item = @reserve.get(key) else continue
     @turn = @next_turn()
     if beater_in_turn(@items, @turn, @criteria, item) is some(at) {
       if edit @behind.get(@key_of(@items[at])) is some(listed) { listed.push(key) }
+      prove if is_fair {
+        is_listed(@behind, @key_of(@items[at]), (old keys)[done])
+          and not @is_stranded((old keys)[done])
+      }
+
+      prove every m: K {
+        every k: K {
+          if is_listed(start.behind, m, k) { is_listed(@behind, m, k) }
+        }
+      }
+
+      prove every k: K { not @is_stranded(k) or start.is_stranded(k) }
     } else {
       rest.push(key)
     }
@@ -386,8 +598,18 @@ fn ReserveSet.list_plainly_beaten(edit self, take keys: List<K>) -> List<K> {
 
 // Returns those of the keys that are in reserve, with no item after one that it beats.
 fn ReserveSet.best_first(self, keys: [K]) -> List<K> {
+  claim if @is_tidy() {
+    every key in keys { result.has(key) or not @reserve.has(key) }
+  }
+
   var items = List<read Item>()
-  for key in keys {
+  for at, key in keys {
+    invariant if @is_tidy() {
+      every k in keys[..at] {
+        not @reserve.has(k) or any item in items { @key_of(item) == k }
+      }
+    }
+
     if @reserve.get(key) is some(item) { items.push(item) }
   }
 
@@ -408,27 +630,23 @@ fn first_difference<Item>(criteria: [Criterion<Item>], a: Item, b: Item) -> Comp
 // Places these keys of the reserve one by one, and returns those that became members, in order.
 fn ReserveSet.place_each(edit self, take keys: List<K>) -> List<K> {
   spec before = old self
-  spec is_fair = before.is_tidy()
-    and before.is_lean()
-    and every key: K { not before.is_stranded(key) or (old keys).has(key) }
+  spec is_fair = before.is_tidy() and before.is_lean()
 
   claim @has_same_functions(before) and @has_same_withdrawals(before)
-  claim if is_fair { @is_valid() }
   claim if is_fair {
-    every x: Item { @is_in_play(x) == before.is_in_play(x) }
+    @has_placed(before, old keys) and lists_members_lost(result, self, before)
   }
 
   var added = List<K>()
   for at, key in take keys {
     invariant @has_same_functions(before) and @has_same_withdrawals(before)
-    invariant if is_fair { @is_tidy() }
-    invariant if is_fair { @is_lean() }
+    invariant if is_fair { @has_placed(before, (old keys)[..at]) }
     invariant if is_fair {
-      every k: K { not @is_stranded(k) or (old keys)[at..].has(k) }
+      every k in added { not before.has_member(k) }
     }
 
     invariant if is_fair {
-      every x: Item { @is_in_play(x) == before.is_in_play(x) }
+      every k: K { not @has_member(k) or before.has_member(k) or added.has(k) }
     }
 
     spec start = self
@@ -439,12 +657,20 @@ fn ReserveSet.place_each(edit self, take keys: List<K>) -> List<K> {
     }
 
     prove if is_fair { start.has_gained(self, item) }
-    if @place(@key_of(item), item) is :added(_) { added.push(key) }
+    if @place(@key_of(item), item) is :added(_) {
+      prove if is_fair { start.is_stranded(key) }
+      prove if is_fair { not before.has_member(key) }
+      prove if is_fair {
+        every k: K { not @has_member(k) or start.has_member(k) or k == key }
+      }
+
+      added.push(key)
+    }
   }
 
   // If the comparisons are inconsistent, one that's added may be displaced by the next.
   added.retain(key => @behind.has(key))
-  added.sorted()
+  sorted_without_repeats(added)
 }
 
 // Makes an item a member, or lists it behind one that beats it. Its key mustn't be in the set.
