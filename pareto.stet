@@ -8,7 +8,7 @@ pub module
 // This doesn't cover the functions that a user brings.
 must not panic
 
-part matching, reserve, in_play
+part matching, reserve, in_play, best_first
 
 // How one item fares against another on a single criterion.
 pub type Comparison = better | tied | worse

@@ -602,6 +602,17 @@ fn ReserveSet.best_first(self, keys: [K]) -> List<K> {
     every key in keys { result.has(key) or not @reserve.has(key) }
   }
 
+  // No answer shows this, but it's why nothing that comes back is displaced by the next.
+  claim if @is_tidy() {
+    every j in 0..result.size {
+      every i in 0..j {
+        @reserve.get(result[i]) is some(earlier)
+          and @reserve.get(result[j]) is some(later)
+          and not beats(@criteria, later, earlier)
+      }
+    }
+  }
+
   var items = List<read Item>()
   for at, key in keys {
     invariant if @is_tidy() {
@@ -610,21 +621,15 @@ fn ReserveSet.best_first(self, keys: [K]) -> List<K> {
       }
     }
 
+    invariant if @is_tidy() {
+      every item in items { @is_in_reserve(item) }
+    }
+
     if @reserve.get(key) is some(item) { items.push(item) }
   }
 
-  items.sort_with((a, b) => first_difference(@criteria, a, b) == :better)
+  sort_best_first(edit items, @criteria)
   items.map(item => @key_of(item))
-}
-
-// What the first criterion that tells two items apart says of them.
-fn first_difference<Item>(criteria: [Criterion<Item>], a: Item, b: Item) -> Comparison {
-  for criterion in criteria {
-    comparison = criterion(a, b)
-    if comparison != :tied { return comparison }
-  }
-
-  :tied
 }
 
 // Places these keys of the reserve one by one, and returns those that became members, in order.
