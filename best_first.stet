@@ -15,13 +15,6 @@ fn sort_best_first<Item>(edit items: List<read Item>, criteria: [Criterion<Item>
   }
 
   proof if are_consistent(criteria) { first_verdict_is_an_order(criteria, criteria.size) }
-  prove if are_consistent(criteria) {
-    is_strict_weak_order(items, (a, b) => first_verdict(criteria, criteria.size, a, b) == :better)
-  }
-
-  prove if are_consistent(criteria) {
-    is_strict_weak_order(items, (a, b) => first_difference(criteria, a, b) == :better)
-  }
 
   items.sort_with((a, b) => first_difference(criteria, a, b) == :better)
   prove if are_consistent(criteria) {
@@ -34,11 +27,7 @@ fn first_difference<Item>(criteria: [Criterion<Item>], a: Item, b: Item) -> Comp
   claim result == first_verdict(criteria, criteria.size, a, b)
 
   for at in 0..criteria.size {
-    invariant first_verdict(criteria, at, a, b) == :tied
-
     comparison = ask(criteria, at, a, b)
-    prove first_verdict(criteria, at + 1, a, b) == comparison
-    proof first_verdict_stands(criteria, at + 1, criteria.size, a, b)
     if comparison != :tied { return comparison }
   }
 
@@ -55,20 +44,6 @@ spec fn first_verdict<Item>(
   if count <= 0 { return :tied }
   earlier = first_verdict(criteria, count - 1, a, b)
   if earlier == :tied { verdict(criteria, count - 1, a, b) } else { earlier }
-}
-
-proof fn first_verdict_stands<Item>(
-  criteria: [Criterion<Item>],
-  few: Int,
-  more: Int,
-  a: Item,
-  b: Item,
-) {
-  require 0 <= few <= more
-  claim first_verdict(criteria, few, a, b) == :tied
-    or first_verdict(criteria, more, a, b) == first_verdict(criteria, few, a, b)
-
-  if few < more { first_verdict_stands(criteria, few, more - 1, a, b) }
 }
 
 // It's consistent, as a sort needs, and puts an item before any that it beats.

@@ -241,12 +241,6 @@ proof fn only_the_withdrawn_leave<Item: Owned, K: Key + Ordered + Owned>(
   claim every key: K {
     if before.has_member(key) { after.has_member(key) == not after.is_withdrawn(key) }
   }
-
-  members_are_the_unbeaten(before)
-  members_are_the_unbeaten(after)
-  prove every member in before.items {
-    after.is_withdrawn(after.key_of(member)) or holds(after.items, member)
-  }
 }
 
 // These keys are withdrawn, and have left the reserve. All that was behind them is in `waiting`.

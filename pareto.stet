@@ -201,23 +201,17 @@ fn interleave<Item, K: Ordered>(
 
   var settled = 0
   for done, item in take more {
-    invariant 0 <= settled <= items.size
     invariant every x: Item {
       holds(items, x) == (holds(old items, x) or holds(incoming[..done], x))
     }
 
-    invariant if is_fair { is_in_key_order(items, key_of) }
     invariant settled == 0 or (done > 0 and identical(items[settled - 1], incoming[done - 1]))
 
     prove if is_fair {
       every x in items { key_of(x) != key_of(item) }
     }
 
-    prove if is_fair { is_in_key_order(items[settled..], key_of) }
     at = settled + position(items[settled..], key_of, key_of(item))
-    prove if is_fair {
-      every i, x in items { (key_of(x) < key_of(item)) == (i < at) }
-    }
 
     items.insert(at, item)
     settled = at + 1

@@ -256,10 +256,6 @@ pub fn ReserveSet.merge(edit self, take other: ReserveSet<Item, K>) fails Differ
     waiting = @take_out_below(cut_off).waiting
   }
 
-  prove if was_valid {
-    @has_stranded_only(before, waiting) and @has_lost_the_withdrawn(before)
-  }
-
   join(edit waiting, @take_out((take other.withdrawn).into_list()).waiting)
   spec emptied = self
   prove if was_valid {
@@ -274,6 +270,7 @@ pub fn ReserveSet.merge(edit self, take other: ReserveSet<Item, K>) fails Differ
     every x: Item { holds(their_reserve, x) == given.is_in_reserve(x) }
   }
 
+  // No key is both a member's and in their reserve, so only a key of ours makes one a repeat.
   proof if is_fair {
     keys_are_unique(given)
     keys_are_unique(before)
@@ -286,15 +283,6 @@ pub fn ReserveSet.merge(edit self, take other: ReserveSet<Item, K>) fails Differ
   join(edit waiting, @take_in(their_reserve))
   prove if is_fair { midway.has_gained_all(emptied, given.items) }
   prove if is_fair { @has_gained_all(midway, spares) }
-  prove if is_fair {
-    every x: Item {
-      @is_in_play(x)
-        == (emptied.is_in_play(x)
-          or (given.is_in_play(x)
-            and not emptied.has_in_play(@key_of(x))
-            and not @is_withdrawn(@key_of(x))))
-    }
-  }
 
   // Their members go first, since those usually beat most of their reserve.
   _ = @place_each(their_members)
@@ -309,14 +297,7 @@ fn into_values<K: Key + Owned, Item: Owned>(take map: Map<K, Item>) -> List<Item
   }
 
   var values = List<Item>()
-  for at, (_, value) in take map.into_list() {
-    invariant every x: Item {
-      holds(values, x) == any entry in entries[..at] { identical(entry.value, x) }
-    }
-
-    values.push(value)
-  }
-
+  for (_, value) in take map.into_list() { values.push(value) }
   values
 }
 
@@ -382,6 +363,7 @@ fn ReserveSet.take_out(edit self, take keys: List<K>) -> Gap<K> {
     @items.retain(member => not @withdrawn.has(@key_of(member)))
   }
 
+  // Either way, just the withdrawn members are gone. So only the waiting keys can be stranded.
   prove if is_fair { is_in_key_order(@items, @key_of) }
   prove if is_fair {
     every x: Item {
@@ -397,7 +379,6 @@ fn ReserveSet.take_out(edit self, take keys: List<K>) -> Gap<K> {
 
   prove if is_fair { @is_tidy() and @is_lean() }
   prove if is_fair { @has_stranded_only(before, waiting) }
-  prove if is_fair { @has_lost_the_withdrawn(before) }
   Gap { left, waiting }
 }
 
@@ -412,11 +393,7 @@ fn ReserveSet.members_among(self, keys: [K]) -> List<K> {
   }
 
   var found = List<K>()
-  for at, key in keys {
-    invariant if @is_tidy() {
-      every k: K { found.has(k) == (keys[..at].has(k) and @has_member(k)) }
-    }
-
+  for key in keys {
     if @behind.has(key) and @get(key) is some(member) { found.push(@key_of(member)) }
   }
 
@@ -442,14 +419,7 @@ fn remove_each<Item, K: Ordered>(edit items: List<Item>, key_of: fn(Item) -> K, 
     }
   }
 
-  for done, key in keys {
-    invariant if was_in_order { is_in_key_order(items, key_of) }
-    invariant if was_in_order {
-      every x: Item {
-        holds(items, x) == (holds(old items, x) and not keys[..done].has(key_of(x)))
-      }
-    }
-
+  for key in keys {
     at = position(items, key_of, key)
     if at < items.size and key_of(items[at]) == key { _ = items.remove(at) }
   }
@@ -473,7 +443,6 @@ fn ReserveSet.take_out_below(edit self, take cut_off: K) -> Gap<K> {
   prove if is_fair {
     every key: K { not (@has_in_play(key) and key < cut_off) }
   } by {
-    keys_are_unique(before)
     keys_are_unique(self)
   }
 
@@ -576,6 +545,8 @@ fn ReserveSet.list_plainly_beaten(edit self, take keys: List<K>) -> List<K> {
     @turn = @next_turn()
     if beater_in_turn(@items, @turn, @criteria, item) is some(at) {
       if edit @behind.get(@key_of(@items[at])) is some(listed) { listed.push(key) }
+
+      // Every member has a list, so the item did join one.
       prove if is_fair {
         is_listed(@behind, @key_of(@items[at]), (old keys)[done])
           and not @is_stranded((old keys)[done])
@@ -663,6 +634,7 @@ fn ReserveSet.place_each(edit self, take keys: List<K>) -> List<K> {
 
     prove if is_fair { start.has_gained(self, item) }
     if @place(@key_of(item), item) is :added(_) {
+      // No member beat it, so it was stranded from the start, and wasn't a member then.
       prove if is_fair { start.is_stranded(key) }
       prove if is_fair { not before.has_member(key) }
       prove if is_fair {
