@@ -178,9 +178,7 @@ pub fn ParetoSet.merge(edit self, take other: ParetoSet<Item, K>) fails Differen
   interleave(edit @items, newcomers, @key_of)
 }
 
-// Joins two lists that are in order of key, and have no key in common. A sort would make every
-// member's key, however few the newcomers. Moving members costs less than the scans before this
-// did.
+// Joins two lists that are in order of key, and have no key in common.
 fn interleave<Item, K: Ordered>(
   edit items: List<Item>,
   take more: List<Item>,
@@ -199,24 +197,28 @@ fn interleave<Item, K: Ordered>(
 
   claim if is_fair { is_in_key_order(items, key_of) }
 
-  var settled = 0
+  if more.size > max_one_by_one {
+    items.append(more)
+    items.sort_by(key_of)
+    return
+  }
+
   for done, item in take more {
     invariant every x: Item {
       holds(items, x) == (holds(old items, x) or holds(incoming[..done], x))
     }
 
-    invariant settled == 0 or (done > 0 and identical(items[settled - 1], incoming[done - 1]))
-
     prove if is_fair {
       every x in items { key_of(x) != key_of(item) }
     }
 
-    at = settled + position(items[settled..], key_of, key_of(item))
-
-    items.insert(at, item)
-    settled = at + 1
+    items.insert(position(items, key_of, key_of(item)), item)
   }
 }
+
+// Up to this many members are added or removed one by one, which moves the later ones each time.
+// Doing it in one go makes every member's key, which is only worth it for more.
+const max_one_by_one = 32
 
 // Returns the item with this key, from a list that's in order of key.
 fn find_member<Item, K: Ordered>(items: [Item], key_of: fn(Item) -> K, key: K) -> read Item? {

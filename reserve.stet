@@ -357,7 +357,7 @@ fn ReserveSet.take_out(edit self, take keys: List<K>) -> Gap<K> {
 
   left = @members_among(keys)
   waiting = @strike_out(keys)
-  if left.size <= max_single_removals {
+  if left.size <= max_one_by_one {
     remove_each(edit @items, @key_of, left)
   } else {
     @items.retain(member => not @withdrawn.has(@key_of(member)))
@@ -381,9 +381,6 @@ fn ReserveSet.take_out(edit self, take keys: List<K>) -> Gap<K> {
   prove if is_fair { @has_stranded_only(before, waiting) }
   Gap { left, waiting }
 }
-
-// Moving the later members down this many times costs about as much as making each member's key.
-const max_single_removals = 32
 
 // Returns those of the keys that are members', each once and in order.
 fn ReserveSet.members_among(self, keys: [K]) -> List<K> {

@@ -1,5 +1,5 @@
-// The proofs use Ints as keys. Other types matter because a report's keys are sorted, which std
-// does in its own way for each type and size, while the members are kept in order with `<`.
+// The proofs use Ints as keys. Other types matter because merges and reports sort by key, which std
+// does in its own way for each type and size, and `get` then has to find the members with `<`.
 import pareto { ParetoSet, ReserveSet, Withdrawal, prefer_lower }
 
 fn itself<K: Copy + Owned>(key: K) -> K { key }
