@@ -1,10 +1,7 @@
 # Notes
 
 ## Open questions about the spec
-- Should an item that arrives late, with a key below the cut-off, be turned away? The ticket doesn't
-  say. It is, as `:withdrawn`, even if the set never saw that key. A withdrawn key mustn't come back
-  (rule 10), and a set that forgets cleared keys (rule 14) can't tell which of them were withdrawn.
-  So a cut-off that's too high by mistake can't be taken back.
+None.
 
 ## Rules that must always hold
 For a plain set:
@@ -40,6 +37,9 @@ and clearing withdraws every key below its *cut-off*, whether or not the set has
 13. Clearing loses no item whose key is the cut-off or above.
 14. The memory of a set that's cleared regularly doesn't grow with the number of keys that have been
     cleared, even if they're withdrawn again, or come again in an insertion or a merge.
+15. If the sets have only a few members before and after it, a withdrawal, clearing or merge takes
+    time roughly in proportion to the items and keys involved, and never to their square, whatever
+    order they came in.
 
 ## Other rules
 - With no criteria, all items tie, so all are kept.
