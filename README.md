@@ -161,7 +161,7 @@ ones along, which usually costs less than a scan.
 
 Items are placed best first, so those scans only cover items that are members before the call or
 after it. **If those are few, a withdrawal, clearing or merge that involves k items and keys takes
-O(k log k) time, whatever order they came in.** test/no_stalls.stet measures these:
+O(k log k) time, whatever order they came in.** timing/no_stalls.stet measures these:
 
 | Job | Time |
 |-|-:|
@@ -261,5 +261,5 @@ Only tested: `reserve_size`, other types of score, such as tuples, and other typ
 The tests also compare insertions, withdrawals, clearings and merges with plain versions that
 compare every pair, and test/as_a_user.sh tries the package, and the examples above, from a new
 project. No cost is proved. test/long_run.stet fails if a planner's memory grows, and
-test/no_stalls.stet fails if a withdrawal, a clearing or a merge is slow, on fixed inputs and on drawn
+test/no_stalls.sh fails if a withdrawal, a clearing or a merge is slow, on fixed inputs and on drawn
 ones. Otherwise speed and memory are only measured.
