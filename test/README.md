@@ -8,4 +8,5 @@ directly in this folder.
 | test/models/ | Comparisons with slow versions that compare every pair. Those call nothing of the package's, and share no code with it or with each other. |
 | test/ | Scripts, for what only a whole program shows: large inputs, memory, and use from a new project. |
 | test/built/ | Programs that have limits on their time. A script builds each one, since it would otherwise run without optimizing. |
+| test/support/ | What several tests or scripts share. |
 | pareto.tests | Tests that need the package's private names. |

@@ -1,9 +1,10 @@
 // Runs a live planner for 10,000,000 journeys, with the latest 10,000 in play, and checks that its
 // memory doesn't grow. Peak memory is the whole program's, so to measure one timetable by itself,
 // give its name as an argument.
-import pareto { Comparison, ReserveSet, prefer_lower }
 import random
 import unix { Process }
+import ./support/checks { CheckFailed, check }
+import ./support/journeys { Journey, journey, reserve_set_of }
 
 const journey_count = 10_000_000
 const settled_after = 100_000
@@ -13,18 +14,7 @@ const window = 10_000
 // This is about a tenth of a byte for each key that's cleared.
 const allowed_growth = 1 << 20
 
-data Journey { departs: Int, fare: Int, minutes: Int }
-
-fn departure_of(journey: Journey) -> Int { journey.departs }
-fn by_fare(a: Journey, b: Journey) -> Comparison { prefer_lower(a.fare, b.fare) }
-fn by_duration(a: Journey, b: Journey) -> Comparison { prefer_lower(a.minutes, b.minutes) }
-
-data CheckFailed { rule: Text }
 data NotATimetable {}
-
-fn check(holds: Bool, rule: Str) {
-  if not holds { fail CheckFailed { rule } }
-}
 
 // The journeys that never leave have keys above every cut-off.
 table Timetable | never_leaving: Int {
@@ -34,18 +24,18 @@ table Timetable | never_leaving: Int {
 }
 
 // These lie on a line, two apart, so that a journey can be beaten by just one of them.
-fn lasting_member(timetable: Timetable, at: Int) -> Journey {
+fn lasting_member(timetable: Timetable, at: Int) -> Journey<Int> {
   minutes = 2 * (timetable.never_leaving - 1 - at)
-  Journey { departs: journey_count + at, fare: 2 * at, minutes }
+  journey(journey_count + at, 2 * at, minutes)
 }
 
-fn next_journey(timetable: Timetable, departs: Int, edit rng: random.Rng) -> Journey {
+fn next_journey(timetable: Timetable, departs: Int, edit rng: random.Rng) -> Journey<Int> {
   if timetable == :taking_turns {
     beater = lasting_member(timetable, departs * timetable.never_leaving / journey_count)
-    return Journey { ..beater, departs, fare: beater.fare + 1 }
+    return Journey { ..beater, key: departs, fare: beater.fare + 1 }
   }
 
-  Journey { departs, fare: 1 + rng.below(100_000), minutes: 1 + rng.below(100_000) }
+  journey(departs, 1 + rng.below(100_000), 1 + rng.below(100_000))
 }
 
 fn peak_memory() -> Int {
@@ -56,8 +46,8 @@ fn peak_memory() -> Int {
 fn megabytes(bytes: Int) -> Text { "{(F64(bytes) / 1e6).to_fixed(1)} MB" }
 
 fn run(timetable: Timetable) {
-  var planner = ReserveSet.new(departure_of, [by_fare, by_duration]), rng = random.new(1)
-  for at in 0..timetable.never_leaving { _ = planner.insert(lasting_member(timetable, at)) }
+  lasting = List.filled_by(timetable.never_leaving, at => lasting_member(timetable, at))
+  var planner = reserve_set_of(lasting), rng = random.new(1)
 
   var settled = 0, clearing = 0ms
   for end in batch_size..=journey_count by batch_size {

@@ -1,41 +1,13 @@
 // Checks that calls on large sets give the right answers in good time. It counts processor time,
 // since the scripts run side by side.
-import pareto { Comparison, ParetoSet, ReserveSet, Withdrawal, prefer_lower }
+import pareto { ReserveSet, Withdrawal }
 import random
 import unix { Process }
-
-data Journey<K> { key: K, fare: Int, minutes: Int }
+import ../support/checks { CheckFailed, check }
+import ../support/journeys { Journey, journey, key_of, plain_set_of, reserve_set_of }
 
 type Numbered = Journey<Int>
 type Planner = ReserveSet<Numbered, Int>
-
-fn journey(key: Int, fare: Int, minutes: Int) -> Numbered { Journey { key, fare, minutes } }
-
-fn key_of<K: Copy + Owned>(journey: Journey<K>) -> K { journey.key }
-fn by_fare<K>(a: Journey<K>, b: Journey<K>) -> Comparison { prefer_lower(a.fare, b.fare) }
-fn by_duration<K>(a: Journey<K>, b: Journey<K>) -> Comparison { prefer_lower(a.minutes, b.minutes) }
-
-fn planner_of<K: Key + Ordered + Owned + Copy>(
-  journeys: [Journey<K>],
-) -> ReserveSet<Journey<K>, K> {
-  var set = ReserveSet<Journey<K>, K>.new(key_of, [by_fare, by_duration])
-  for journey in journeys { _ = set.insert(journey) }
-  set
-}
-
-fn plain_set_of<K: Key + Ordered + Owned + Copy>(
-  journeys: [Journey<K>],
-) -> ParetoSet<Journey<K>, K> {
-  var set = ParetoSet<Journey<K>, K>.new(key_of, [by_fare, by_duration])
-  for journey in journeys { _ = set.insert(journey) }
-  set
-}
-
-data CheckFailed { rule: Text }
-
-fn check(holds: Bool, rule: Str) {
-  if not holds { fail CheckFailed { rule } }
-}
 
 fn processor_ms() -> Int {
   :ok(user, system, _) = Process.resource_usage() else fail CheckFailed { rule: "time is measured" }
@@ -65,7 +37,7 @@ fn crowd() -> List<Numbered> {
 // Key 0 beats all the others, and is withdrawn from one set and cleared from another.
 fn check_comeback(job: Str, journeys: [Numbered], came_back: List<Int>) {
   for is_cleared in [false, true] {
-    var set = planner_of(journeys)
+    var set = reserve_set_of(journeys)
     in_time("{if is_cleared { "clearing" } else { "withdrawing" }} {job}", crowd_limit_ms, () => {
       report = if is_cleared { set.clear_below(1) } else { set.withdraw([0]) }
       check(report == Withdrawal { left: [0], came_back }, "the report is true")
@@ -108,34 +80,36 @@ fn check_merges() {
   led = [journey(0, 1, 1)] + crowd()
   best = journey(200_001, 0, 0)
 
-  var cleared = planner_of([best])
+  var cleared = reserve_set_of([best])
   _ = cleared.clear_below(1)
   check_merge(
     "merging a cut-off and a better item",
-    planner_of(led),
+    reserve_set_of(led),
     cleared,
     crowd_limit_ms,
     Merged { members: [200_001], reserve_size: crowd_size, withdrawn: [0] },
   )
 
-  var without_best = planner_of(List<Numbered>())
+  var without_best = reserve_set_of(List<Numbered>())
   _ = without_best.withdraw([200_001])
   check_merge(
     "merging a withdrawn member",
     without_best,
-    planner_of(led + [best]),
+    reserve_set_of(led + [best]),
     crowd_limit_ms,
     Merged { members: [0], reserve_size: crowd_size, withdrawn: [200_001] },
   )
 
-  var without_any = planner_of(List<Numbered>())
+  var without_any = reserve_set_of(List<Numbered>())
   _ = without_any.withdraw(crowd().map(key_of))
   _ = without_any.clear_below(1)
-  check_merge("merging what leaves nothing", planner_of(led), without_any, crowd_limit_ms, Merged {
-    members: [],
-    reserve_size: 0,
-    withdrawn: led.map(key_of),
-  })
+  check_merge(
+    "merging what leaves nothing",
+    reserve_set_of(led),
+    without_any,
+    crowd_limit_ms,
+    Merged { members: [], reserve_size: 0, withdrawn: led.map(key_of) },
+  )
 }
 
 // Returns a journey for each key. None of them beats another.
@@ -167,8 +141,8 @@ fn check_small_withdrawals<K: Key + Ordered + Owned + Copy>(
   journeys: [Journey<K>],
   batch_size: Int,
 ) {
-  var set = planner_of(journeys[..0])
-  filling = ms_spent(() => set = planner_of(journeys))
+  var set = reserve_set_of(journeys[..0])
+  filling = ms_spent(() => set = reserve_set_of(journeys))
   in_time("withdrawing {job}, {batch_size} at a time", 3 * filling, () => {
     for batch in journeys.chunks(batch_size) {
       keys = batch.map(key_of)
@@ -182,8 +156,8 @@ fn check_small_withdrawals<K: Key + Ordered + Owned + Copy>(
 
 // So does clearing out its members one by one.
 fn check_small_clearings(job: Str, journeys: [Journey<Text>]) {
-  var set = planner_of(journeys[..0])
-  filling = ms_spent(() => set = planner_of(journeys))
+  var set = reserve_set_of(journeys[..0])
+  filling = ms_spent(() => set = reserve_set_of(journeys))
   keys = set.items.map(key_of)
   in_time("clearing {job}, 1 at a time", 3 * filling, () => {
     for at in 1..keys.size {
@@ -256,13 +230,13 @@ fn champion(key: Int) -> Numbered { journey(key, -2, -2) }
 fn check_drawn_comeback(seed: Int) {
   var rng = random.new(seed)
   field = Field.draw(edit rng)
-  var set = planner_of([champion(0)] + field.journeys)
+  var set = reserve_set_of([champion(0)] + field.journeys)
   in_time("drawn comeback {seed}", drawn_limit_ms, () => {
     report = if rng.below(2) == 0 { set.clear_below(1) } else { set.withdraw([0]) }
     check(report.left == [0] and report.came_back == set.items.map(key_of), "the report is true")
   })
 
-  check(set.items == planner_of(field.leaders).items, "the best leaders are the members")
+  check(set.items == reserve_set_of(field.leaders).items, "the best leaders are the members")
   check(set.items.size + set.reserve_size() == field.journeys.size, "nothing else is lost")
 }
 
@@ -278,7 +252,7 @@ fn check_drawn_merge(seed: Int) {
     if is_ours { ours.push(one) } else { theirs.push(one) }
   }
 
-  var a = planner_of(ours), b = planner_of(theirs)
+  var a = reserve_set_of(ours), b = reserve_set_of(theirs)
   _ = a.withdraw([0])
   _ = if rng.below(2) == 0 { b.clear_below(0) } else { b.withdraw([-1]) }
 
@@ -287,7 +261,7 @@ fn check_drawn_merge(seed: Int) {
     _ = b.withdraw(ours.map(key_of))
     Merged { members: [], reserve_size: 0, withdrawn: (ours + theirs).map(key_of) }
   } else {
-    members = planner_of(field.leaders).items.map(key_of)
+    members = reserve_set_of(field.leaders).items.map(key_of)
     Merged { members, reserve_size: field.journeys.size - members.size, withdrawn: [-1, 0] }
   }
 
@@ -325,7 +299,7 @@ fn check_small_comebacks<K: Key + Ordered + Owned + Copy>(
     fare: journeys[at].fare + 1,
   })
 
-  var set = planner_of(journeys[..half] + spares), grown = planner_of(journeys[..half])
+  var set = reserve_set_of(journeys[..half] + spares), grown = reserve_set_of(journeys[..half])
   inserting = ms_spent(() => {
     for one in journeys[half..] { _ = grown.insert(one) }
   })
