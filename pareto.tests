@@ -1,9 +1,4 @@
-data Journey { name: Text, fare: Int, minutes: Int }
-
-fn by_fare(a: Journey, b: Journey) -> Comparison { prefer_lower(a.fare, b.fare) }
-fn by_duration(a: Journey, b: Journey) -> Comparison { prefer_lower(a.minutes, b.minutes) }
-
-fn journey(name: Str, fare: Int, minutes: Int) -> Journey { Journey { name, fare, minutes } }
+import ./test/support/journeys { Journey, by_duration, by_fare, named, reserve_set_of }
 
 test "scores are compared in either direction" {
   expect prefer_lower(1, 2) == :better and prefer_lower(2, 1) == :worse
@@ -41,41 +36,39 @@ test "scores with several parts are compared by their first difference" {
 }
 
 test "an item wins if it's better on one criterion and worse on none" {
-  criteria: List<Criterion<Journey>> = [by_fare, by_duration]
-  train = journey("train", 40, 120)
-  expect winner(criteria, train, journey("dearer", 41, 120)) == :first
-  expect winner(criteria, train, journey("slower", 40, 121)) == :first
-  expect winner(criteria, train, journey("cheaper and faster", 39, 119)) == :second
-  expect winner(criteria, train, journey("cheaper but slower", 39, 121)) == :neither
-  expect winner(criteria, train, journey("faster but dearer", 41, 119)) == :neither
-  expect winner(criteria, train, journey("twin", 40, 120)) == :neither
+  criteria: List<Criterion<Journey<Text>>> = [by_fare, by_duration]
+  train = named("train", 40, 120)
+  expect winner(criteria, train, named("dearer", 41, 120)) == :first
+  expect winner(criteria, train, named("slower", 40, 121)) == :first
+  expect winner(criteria, train, named("cheaper and faster", 39, 119)) == :second
+  expect winner(criteria, train, named("cheaper but slower", 39, 121)) == :neither
+  expect winner(criteria, train, named("faster but dearer", 41, 119)) == :neither
+  expect winner(criteria, train, named("twin", 40, 120)) == :neither
 }
-
-fn name_of(journey: Journey) -> Text { journey.name }
 
 // This is what keeps a withdrawal quick, and no answer shows it.
 test "the reserve is spread over the members that beat it, even after withdrawals" {
-  var set = ReserveSet.new(name_of, [by_fare, by_duration])
-  for at in 0..100 { _ = set.insert(journey("member {at}", at, 100 - at)) }
-  for at in 0..1000 { _ = set.insert(journey("spare {at}", 200, 200)) }
+  var set = reserve_set_of<Text>([])
+  for at in 0..100 { _ = set.insert(named("member {at}", at, 100 - at)) }
+  for at in 0..1000 { _ = set.insert(named("spare {at}", 200, 200)) }
 
   for _ in 0..10 {
     expect set.behind.all((_, keys) => keys.size <= 20)
-    _ = set.withdraw([set.items[0].name])
+    _ = set.withdraw([set.items[0].key])
   }
 }
 
 // No answer shows this either.
 test "a cleared key isn't stored, even if it comes again" {
-  var set = ReserveSet.new(name_of, [by_fare, by_duration])
-  _ = set.insert(journey("z", 1, 1))
-  for name in ["a", "b", "m", "n"] { _ = set.insert(journey(name, 2, 2)) }
+  var set = reserve_set_of<Text>([])
+  _ = set.insert(named("z", 1, 1))
+  for name in ["a", "b", "m", "n"] { _ = set.insert(named(name, 2, 2)) }
   _ = set.withdraw(["b", "c", "n"])
   uncleared = copy set
 
   _ = set.clear_below("m")
   match each("nothing", "inserted", "withdrawn", "merged in", "merged into") {
-    "inserted" => _ = set.insert(journey("a", 2, 2))
+    "inserted" => _ = set.insert(named("a", 2, 2))
     "withdrawn" => _ = set.withdraw(["a", "b", "d"])
     "merged in" => set.merge(uncleared)
     "merged into" => {

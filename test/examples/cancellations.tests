@@ -1,34 +1,23 @@
 // Examples of what a user of a set with a reserve sees.
 import pareto { Comparison, DifferentFunctions, ReserveSet, Withdrawal, prefer_lower }
 import random
+import ../support/journeys { Journey, by_fare, key_of, named, reserve_set_of }
 
-data Journey { name: Text, fare: Int, minutes: Int }
+type Journeys = ReserveSet<Journey<Text>, Text>
 
-type Journeys = ReserveSet<Journey, Text>
+const slow = named("slow", 30, 260)
+const coach = named("coach", 25, 240)
+const minibus = named("minibus", 25, 240)
+const train = named("train", 25, 120)
+const bus = named("bus", 20, 300)
+const plane = named("plane", 120, 60)
+const ferry = named("ferry", 10, 30)
+const taxi = named("taxi", 90, 150)
 
-fn name_of(journey: Journey) -> Text { journey.name }
-fn by_fare(a: Journey, b: Journey) -> Comparison { prefer_lower(a.fare, b.fare) }
-fn by_duration(a: Journey, b: Journey) -> Comparison { prefer_lower(a.minutes, b.minutes) }
-
-const slow = Journey { name: "slow", fare: 30, minutes: 260 }
-const coach = Journey { name: "coach", fare: 25, minutes: 240 }
-const minibus = Journey { name: "minibus", fare: 25, minutes: 240 }
-const train = Journey { name: "train", fare: 25, minutes: 120 }
-const bus = Journey { name: "bus", fare: 20, minutes: 300 }
-const plane = Journey { name: "plane", fare: 120, minutes: 60 }
-const ferry = Journey { name: "ferry", fare: 10, minutes: 30 }
-const taxi = Journey { name: "taxi", fare: 90, minutes: 150 }
-
-fn set_of(journeys: [Journey]) -> Journeys {
-  var set = ReserveSet.new(name_of, [by_fare, by_duration])
-  for journey in journeys { _ = set.insert(journey) }
-  set
-}
-
-fn timetable() -> Journeys { set_of([slow, coach, minibus, train, bus, plane]) }
+fn timetable() -> Journeys { reserve_set_of([slow, coach, minibus, train, bus, plane]) }
 
 test "displaced members join the reserve, which a lookup doesn't show" {
-  var set = set_of([])
+  var set = reserve_set_of<Text>([])
   expect set.insert(slow) == :added([])
   expect set.insert(coach) == :added(["slow"])
   expect set.insert(minibus) == :added([])
@@ -44,7 +33,7 @@ test "displaced members join the reserve, which a lookup doesn't show" {
 
 test "a key in play is a repeat whatever its scores, and a beaten newcomer joins the reserve" {
   var set = timetable()
-  expect set.insert(Journey { name: each("coach", "train"), fare: 1, minutes: 1 }) == :repeated
+  expect set.insert(named(each("coach", "train"), 1, 1)) == :repeated
   expect set.items == [bus, plane, train] and set.reserve_size() == 3
 
   expect set.insert(taxi) == :beaten_by("train")
@@ -82,8 +71,7 @@ test "a key is withdrawn for good, even if it's in reserve or unknown" {
 }
 
 test "each withdrawal from a chain brings back just the next item" {
-  var chain =
-    List.filled_by(1000, at => Journey { name: "{at + 1}", fare: at + 1, minutes: at + 1 })
+  var chain = List.filled_by(1000, at => named("{at + 1}", at + 1, at + 1))
   var rng = random.new(1)
   match each("best first", "worst first", "shuffled") {
     "worst first" => chain.reverse()
@@ -91,18 +79,18 @@ test "each withdrawal from a chain brings back just the next item" {
     else => {}
   }
 
-  var set = set_of(chain)
+  var set = reserve_set_of(chain)
   for i in 1..1000 {
-    report = set.withdraw(set.items.map(name_of))
+    report = set.withdraw(set.items.map(key_of))
     expect report == Withdrawal { left: ["{i}"], came_back: ["{i + 1}"] }
   }
 
-  expect set.withdraw(set.items.map(name_of)) == Withdrawal { left: ["1000"], came_back: [] }
+  expect set.withdraw(set.items.map(key_of)) == Withdrawal { left: ["1000"], came_back: [] }
   expect set.items.is_empty() and set.reserve_size() == 0
 }
 
 test "either side's withdrawal wins a merge, and merging again changes nothing" {
-  var a = set_of([train, coach, slow]), b = set_of([ferry, bus])
+  var a = reserve_set_of([train, coach, slow]), b = reserve_set_of([ferry, bus])
   _ = a.withdraw(["ferry"])
   _ = b.withdraw(["train"])
   if each(false, true) { swap(edit a, edit b) }
@@ -117,7 +105,7 @@ test "either side's withdrawal wins a merge, and merging again changes nothing" 
 }
 
 test "a merge that's refused takes neither items nor withdrawals" {
-  var set = set_of([train, coach]), other = ReserveSet.new(name_of, [by_fare])
+  var set = reserve_set_of([train, coach]), other = Journeys.new(key_of, [by_fare])
   _ = other.insert(bus)
   _ = other.withdraw(["train"])
 
@@ -127,10 +115,8 @@ test "a merge that's refused takes neither items nor withdrawals" {
 }
 
 test "names are cleared in their own order" {
-  var set = set_of([])
-  for at, name in ["a", "ab", "b", "c"] {
-    _ = set.insert(Journey { name, fare: at + 1, minutes: at + 1 })
-  }
+  var set = reserve_set_of<Text>([])
+  for at, name in ["a", "ab", "b", "c"] { _ = set.insert(named(name, at + 1, at + 1)) }
 
   expect set.clear_below("b") == Withdrawal { left: ["a"], came_back: ["b"] }
   expect set.reserve_size() == 1 and set.status("c") == :in_reserve("b")

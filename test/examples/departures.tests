@@ -1,26 +1,14 @@
 // Examples of clearing out the keys below a cut-off.
-import pareto { Comparison, DifferentFunctions, ReserveSet, Withdrawal, prefer_lower }
+import pareto { DifferentFunctions, ReserveSet, Withdrawal }
+import ../support/journeys { Journey, by_fare, journey, key_of, reserve_set_of }
 
-data Journey { departs: Int, fare: Int, minutes: Int }
+// A journey's key is its time of departure.
+type Journeys = ReserveSet<Journey<Int>, Int>
 
-type Journeys = ReserveSet<Journey, Int>
-
-fn departure_of(journey: Journey) -> Int { journey.departs }
-fn by_fare(a: Journey, b: Journey) -> Comparison { prefer_lower(a.fare, b.fare) }
-fn by_duration(a: Journey, b: Journey) -> Comparison { prefer_lower(a.minutes, b.minutes) }
-
-fn journey(departs: Int, fare: Int, minutes: Int) -> Journey { Journey { departs, fare, minutes } }
-
-fn set_of(journeys: [Journey]) -> Journeys {
-  var set = ReserveSet.new(departure_of, [by_fare, by_duration])
-  for journey in journeys { _ = set.insert(journey) }
-  set
-}
-
-fn members(set: Journeys) -> List<Int> { set.items.map(departure_of) }
+fn members(set: Journeys) -> List<Int> { set.items.map(key_of) }
 
 fn timetable() -> Journeys {
-  set = set_of([
+  set = reserve_set_of([
     journey(600, 25, 120),
     journey(615, 40, 200),
     journey(630, 10, 400),
@@ -89,13 +77,13 @@ test "a key below the cut-off is withdrawn for good, wherever it stood before" {
 
 test "a cut-off may be the lowest or the highest key that there is" {
   (lowest, highest) = (Int.min_value(), Int.max_value())
-  var set = set_of([journey(lowest, 1, 1), journey(highest, 2, 2)])
+  var set = reserve_set_of([journey(lowest, 1, 1), journey(highest, 2, 2)])
   expect set.clear_below(lowest) == no_change
   expect set.clear_below(highest) == Withdrawal { left: [lowest], came_back: [highest] }
 }
 
 test "the higher cut-off wins a merge, and what it clears beats nothing" {
-  var a = timetable(), b = set_of([journey(690, 1, 1), journey(1000, 5, 500)])
+  var a = timetable(), b = reserve_set_of([journey(690, 1, 1), journey(1000, 5, 500)])
   _ = a.clear_below(700)
   if each(false, true) { _ = b.clear_below(610) }
   if each(false, true) { swap(edit a, edit b) }
@@ -117,7 +105,7 @@ test "a merge doesn't bring back a key that was withdrawn and then cleared" {
 }
 
 test "a merge that's refused doesn't take the cut-off" {
-  var set = timetable(), other = ReserveSet.new(departure_of, [by_fare])
+  var set = timetable(), other = Journeys.new(key_of, [by_fare])
   _ = other.clear_below(2000)
   expect set.merge(other) fails DifferentFunctions {}
   expect members(set) == [600, 630, 800, 830] and set.status(1000) == :unknown

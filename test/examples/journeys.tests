@@ -1,98 +1,87 @@
 // Examples of what a user sees.
 import pareto { Comparison, DifferentFunctions, ParetoSet, prefer_higher, prefer_lower }
+import ../support/journeys { Journey, by_duration, by_fare, key_of, named, plain_set_of }
 
-data Journey { name: Text, fare: Int, minutes: Int }
-
-fn name_of(journey: Journey) -> Text { journey.name }
-fn by_fare(a: Journey, b: Journey) -> Comparison { prefer_lower(a.fare, b.fare) }
-fn by_duration(a: Journey, b: Journey) -> Comparison { prefer_lower(a.minutes, b.minutes) }
-
-const bus = Journey { name: "bus", fare: 15, minutes: 300 }
-const coach = Journey { name: "coach", fare: 25, minutes: 240 }
-const plane = Journey { name: "plane", fare: 120, minutes: 60 }
-const train = Journey { name: "train", fare: 40, minutes: 120 }
-
-fn best_of(journeys: [Journey]) -> ParetoSet<Journey, Text> {
-  var best = ParetoSet.new(name_of, [by_fare, by_duration])
-  for journey in journeys { _ = best.insert(journey) }
-  best
-}
+const bus = named("bus", 15, 300)
+const coach = named("coach", 25, 240)
+const plane = named("plane", 120, 60)
+const train = named("train", 40, 120)
 
 test "trade-offs are all kept, in order of key" {
-  var best = best_of([])
+  var best = plain_set_of<Text>([])
   for journey in [train, bus, plane] { expect best.insert(journey) == :added([]) }
   expect best.items == [bus, plane, train]
 }
 
 test "a member is found by its key" {
-  best = best_of([train, bus])
+  best = plain_set_of([train, bus])
   expect best.get("bus") == bus and best.get("train") == train
   expect best.get(each("", "coach", "walk")) is none
-  expect best_of([]).get("bus") is none
+  expect plain_set_of<Text>([]).get("bus") is none
 }
 
 test "a newcomer hands back the members that it displaces" {
-  var best = best_of([train, plane, coach, bus])
-  express = Journey { name: "express", fare: 25, minutes: 120 }
+  var best = plain_set_of([train, plane, coach, bus])
+  express = named("express", 25, 120)
   expect best.insert(express) == :added([coach, train])
   expect best.items == [bus, express, plane]
   expect best.insert(train) == :beaten_by("express")
 }
 
 test "a beaten item changes nothing, and the member that beats it is named" {
-  var best = best_of([bus, train, plane])
-  expect best.insert(Journey { name: "taxi", fare: 90, minutes: 120 }) == :beaten_by("train")
-  expect best == best_of([bus, train, plane])
+  var best = plain_set_of([bus, train, plane])
+  expect best.insert(named("taxi", 90, 120)) == :beaten_by("train")
+  expect best == plain_set_of([bus, train, plane])
 }
 
 test "a repeated item changes nothing" {
-  var best = best_of([bus, train])
+  var best = plain_set_of([bus, train])
   expect best.insert(train) == :repeated
-  expect best == best_of([bus, train])
+  expect best == plain_set_of([bus, train])
 }
 
 test "an item with a member's key is taken for that member" {
-  var best = best_of([bus, train])
+  var best = plain_set_of([bus, train])
   expect best.insert(Journey { ..train, fare: each(1, 999) }) == :repeated
   expect best.items == [bus, train]
 }
 
 test "items that tie on everything are kept together, and displaced together" {
-  var best = best_of([train])
-  tram = Journey { ..train, name: "tram" }
+  var best = plain_set_of([train])
+  tram = Journey { ..train, key: "tram" }
   expect best.insert(tram) == :added([])
   expect best.items == [train, tram]
-  expect best.insert(Journey { ..train, name: "saver", fare: 39 }) == :added([train, tram])
+  expect best.insert(Journey { ..train, key: "saver", fare: 39 }) == :added([train, tram])
 }
 
 test "with no criteria, everything is kept" {
-  var all = ParetoSet.new(name_of, [])
+  var all = ParetoSet<Journey<Text>, Text>.new(key_of, [])
   for journey in [train, bus, train] { _ = all.insert(journey) }
   expect all.items == [bus, train]
 }
 
 test "a merge keeps the best of both sets, and a shared member once" {
-  express = Journey { name: "express", fare: 40, minutes: 100 }
-  minibus = Journey { name: "minibus", fare: 30, minutes: 240 }
-  var best = best_of([bus, coach, train])
-  best.merge(best_of([bus, express, minibus, plane]))
+  express = named("express", 40, 100)
+  minibus = named("minibus", 30, 240)
+  var best = plain_set_of([bus, coach, train])
+  best.merge(plain_set_of([bus, express, minibus, plane]))
   expect best.items == [bus, coach, express, plane]
 }
 
 test "a merge keeps items from different sets that tie" {
-  tram = Journey { ..train, name: "tram" }
-  var best = best_of([tram])
-  best.merge(best_of([train]))
+  tram = Journey { ..train, key: "tram" }
+  var best = plain_set_of([tram])
+  best.merge(plain_set_of([train]))
   expect best.items == [train, tram]
 }
 
-fn shouted_name(journey: Journey) -> Text { journey.name.upper_ascii() }
+fn shouted_name(journey: Journey<Text>) -> Text { journey.key.upper_ascii() }
 
 test "sets with different functions can't be merged" {
-  var best = best_of([bus])
+  var best = plain_set_of([bus])
   var other = each(
-    ParetoSet.new(name_of, [by_fare]),
-    ParetoSet.new(name_of, [by_duration, by_fare]),
+    ParetoSet<Journey<Text>, Text>.new(key_of, [by_fare]),
+    ParetoSet<Journey<Text>, Text>.new(key_of, [by_duration, by_fare]),
     ParetoSet.new(shouted_name, [by_fare, by_duration]),
   )
 

@@ -8,6 +8,11 @@ pub fn journey<K>(take key: K, fare: Int, minutes: Int) -> Journey<K> {
   Journey { key, fare, minutes }
 }
 
+// Returns a journey whose key is its name.
+pub fn named(name: Str, fare: Int, minutes: Int) -> Journey<Text> {
+  Journey { key: name, fare, minutes }
+}
+
 pub fn key_of<K: Copy + Owned>(journey: Journey<K>) -> K { journey.key }
 pub fn by_fare<K>(a: Journey<K>, b: Journey<K>) -> Comparison { prefer_lower(a.fare, b.fare) }
 
