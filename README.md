@@ -161,7 +161,7 @@ ones along, which usually costs less than a scan.
 
 Items are placed best first, so those scans only cover items that are members before the call or
 after it. **If those are few, a withdrawal, clearing or merge that involves k items and keys takes
-O(k log k) time, whatever order they came in.** test/built/no_stalls.stet measures these:
+O(k log k) time, whatever order they came in.** timing/no_stalls.stet measures these:
 
 | Job | Time |
 |-|-:|

@@ -7,6 +7,6 @@ directly in this folder.
 | test/examples/ | What a user sees, with a file for each subject. |
 | test/models/ | Comparisons with slow versions that compare every pair. Those call nothing of the package's, and share no code with it or with each other. |
 | test/ | Scripts, for what only a whole program shows: large inputs, memory, and use from a new project. |
-| test/built/ | Programs that have limits on their time. A script builds each one, since it would otherwise run without optimizing. |
 | test/support/ | What several tests or scripts share. |
+| timing/ | Programs that have limits on their time. A script builds and runs each one, since a program in test/ would be run without optimizing. |
 | pareto.tests | Tests that need the package's private names. |

@@ -4,5 +4,5 @@ set -eu
 
 folder=$(mktemp -d)
 trap 'rm -rf "$folder"' EXIT
-stet build test/built/no_stalls.stet -o "$folder/no_stalls"
+stet build timing/no_stalls.stet -o "$folder/no_stalls"
 "$folder/no_stalls"

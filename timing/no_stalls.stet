@@ -3,8 +3,8 @@
 import pareto { ReserveSet, Withdrawal }
 import random
 import unix { Process }
-import ../support/checks { CheckFailed, check }
-import ../support/journeys { Journey, journey, key_of, plain_set_of, reserve_set_of }
+import ../test/support/checks { CheckFailed, check }
+import ../test/support/journeys { Journey, journey, key_of, plain_set_of, reserve_set_of }
 
 type Numbered = Journey<Int>
 type Planner = ReserveSet<Numbered, Int>
