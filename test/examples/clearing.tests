@@ -1,6 +1,6 @@
-// Examples of clearing out the keys below a cut-off.
+// Clearing out the keys below a cut-off.
 import pareto { DifferentFunctions, ReserveSet, Withdrawal }
-import ../support/journeys { Journey, by_fare, journey, key_of, reserve_set_of }
+import ../support/journeys { Journey, by_fare, journey, key_of, named, reserve_set_of }
 
 // A journey's key is its time of departure.
 type Journeys = ReserveSet<Journey<Int>, Int>
@@ -80,6 +80,14 @@ test "a cut-off may be the lowest or the highest key that there is" {
   var set = reserve_set_of([journey(lowest, 1, 1), journey(highest, 2, 2)])
   expect set.clear_below(lowest) == no_change
   expect set.clear_below(highest) == Withdrawal { left: [lowest], came_back: [highest] }
+}
+
+test "names are cleared in their own order" {
+  var set = reserve_set_of<Text>([])
+  for at, name in ["a", "ab", "b", "c"] { _ = set.insert(named(name, at + 1, at + 1)) }
+
+  expect set.clear_below("b") == Withdrawal { left: ["a"], came_back: ["b"] }
+  expect set.reserve_size() == 1 and set.status("c") == :in_reserve("b")
 }
 
 test "the higher cut-off wins a merge, and what it clears beats nothing" {

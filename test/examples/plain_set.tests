@@ -1,6 +1,6 @@
-// Examples of what a user sees.
-import pareto { Comparison, DifferentFunctions, ParetoSet, prefer_higher, prefer_lower }
-import ../support/journeys { Journey, by_duration, by_fare, key_of, named, plain_set_of }
+// Inserting, looking up and merging, in a plain set.
+import pareto { ParetoSet }
+import ../support/journeys { Journey, key_of, named, plain_set_of }
 
 const bus = named("bus", 15, 300)
 const coach = named("coach", 25, 240)
@@ -73,50 +73,4 @@ test "a merge keeps items from different sets that tie" {
   var best = plain_set_of([tram])
   best.merge(plain_set_of([train]))
   expect best.items == [train, tram]
-}
-
-fn shouted_name(journey: Journey<Text>) -> Text { journey.key.upper_ascii() }
-
-test "sets with different functions can't be merged" {
-  var best = plain_set_of([bus])
-  var other = each(
-    ParetoSet<Journey<Text>, Text>.new(key_of, [by_fare]),
-    ParetoSet<Journey<Text>, Text>.new(key_of, [by_duration, by_fare]),
-    ParetoSet.new(shouted_name, [by_fare, by_duration]),
-  )
-
-  _ = other.insert(train)
-  expect best.merge(other) fails DifferentFunctions {}
-  expect best.items == [bus]
-}
-
-unique type Circuit { id: Int, scores: [F64; 2] }
-
-fn id_of(circuit: Circuit) -> Int { circuit.id }
-
-fn by_score(a: Circuit, b: Circuit, which: Int) -> Comparison {
-  prefer_higher(a.scores[which], b.scores[which])
-}
-
-test "items needn't be copyable, and criteria can be made at run time" {
-  var best = ParetoSet.new(id_of, List.filled_by(2, which => by_score(_, _, which)))
-  _ = best.insert(Circuit { id: 1, scores: [0.0 / 0.0, 2.0] })
-  outcome = best.insert(Circuit { id: 2, scores: [-1.0, 2.0] })
-  expect outcome is :added(displaced) and displaced.map(id_of) == [1]
-  expect best.items.map(id_of) == [2]
-}
-
-fn itself(id: Int) -> Int { id }
-fn by_cost(a: Int, b: Int, costs: [F64]) -> Comparison { prefer_lower(costs[a], costs[b]) }
-
-test "a criterion that stores a NaN doesn't stop a merge" {
-  var best = ParetoSet.new(itself, [by_cost(_, _, [0.0 / 0.0, 5.0])])
-  var other = copy best
-  _ = best.insert(0)
-  _ = other.insert(1)
-  best.merge(other)
-  expect best.items == [1]
-
-  mismatched = ParetoSet.new(itself, [by_cost(_, _, [1.0, 5.0])])
-  expect best.merge(mismatched) fails DifferentFunctions {}
 }

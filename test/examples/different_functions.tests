@@ -1,6 +1,27 @@
-// Merges in which `==` can't say whether the sets' functions match. One that stores a NaN isn't
-// equal to anything, even itself, and two that are equal may still give different answers.
+// Merges of sets whose functions may differ.
 import pareto { Comparison, DifferentFunctions, ParetoSet, ReserveSet, prefer_higher, prefer_lower }
+import ../support/journeys { Journey, by_duration, by_fare, key_of, named, plain_set_of }
+
+type Journeys = ParetoSet<Journey<Text>, Text>
+
+fn shouted_name(journey: Journey<Text>) -> Text { journey.key.upper_ascii() }
+
+test "sets with different functions can't be merged" {
+  bus = named("bus", 15, 300)
+  var best = plain_set_of([bus])
+  var other = each(
+    Journeys.new(key_of, [by_fare]),
+    Journeys.new(key_of, [by_duration, by_fare]),
+    Journeys.new(shouted_name, [by_fare, by_duration]),
+  )
+
+  _ = other.insert(named("train", 40, 120))
+  expect best.merge(other) fails DifferentFunctions {}
+  expect best.items == [bus]
+}
+
+// In the rest, `==` can't say whether the functions match. One that stores a NaN isn't equal to
+// anything, even itself, and two that are equal may still give different answers.
 
 const nan = 0.0 / 0.0
 const costs: List<F64> = [nan, 5.0, 6.0]
@@ -33,6 +54,18 @@ fn with_reserve(plain: ParetoSet<Int, Int>) -> ReserveSet<Int, Int> {
 fn check_refused_both_ways(a: ParetoSet<Int, Int>, b: ParetoSet<Int, Int>) {
   check_refused(a, b)
   check_refused(b, a)
+}
+
+test "a criterion that stores a NaN doesn't stop a merge" {
+  var best = ParetoSet.new(itself, [lower(_, _, [nan, 5.0])])
+  var other = copy best
+  _ = best.insert(0)
+  _ = other.insert(1)
+  best.merge(other)
+  expect best.items == [1]
+
+  mismatched = ParetoSet.new(itself, [lower(_, _, [1.0, 5.0])])
+  expect best.merge(mismatched) fails DifferentFunctions {}
 }
 
 test "a NaN doesn't hide an extra criterion" {

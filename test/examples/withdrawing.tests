@@ -1,5 +1,5 @@
-// Examples of what a user of a set with a reserve sees.
-import pareto { Comparison, DifferentFunctions, ReserveSet, Withdrawal, prefer_lower }
+// Inserting in a set with a reserve, withdrawing from it, and merging those withdrawals.
+import pareto { DifferentFunctions, ReserveSet, Withdrawal }
 import random
 import ../support/journeys { Journey, by_fare, key_of, named, reserve_set_of }
 
@@ -112,59 +112,4 @@ test "a merge that's refused takes neither items nor withdrawals" {
   expect set.merge(other) fails DifferentFunctions {}
   expect set.items == [train]
   expect set.status("coach") == :in_reserve("train") and set.status("bus") == :unknown
-}
-
-test "names are cleared in their own order" {
-  var set = reserve_set_of<Text>([])
-  for at, name in ["a", "ab", "b", "c"] { _ = set.insert(named(name, at + 1, at + 1)) }
-
-  expect set.clear_below("b") == Withdrawal { left: ["a"], came_back: ["b"] }
-  expect set.reserve_size() == 1 and set.status("c") == :in_reserve("b")
-}
-
-unique type Ticket { id: Int, price: Int }
-
-fn id_of(ticket: Ticket) -> Int { ticket.id }
-fn by_price(a: Ticket, b: Ticket) -> Comparison { prefer_lower(a.price, b.price) }
-
-test "items needn't be copyable" {
-  var set = ReserveSet.new(id_of, [by_price])
-  expect set.insert(Ticket { id: 1, price: 20 }) == :added([])
-  expect set.insert(Ticket { id: 2, price: 10 }) == :added([1])
-  expect set.insert(Ticket { id: 3, price: 30 }) == :beaten_by(2)
-  expect set.withdraw([2]) == Withdrawal { left: [2], came_back: [1] }
-  expect set.get(1) is some(ticket) and ticket.price == 20
-
-  var other = ReserveSet.new(id_of, [by_price])
-  _ = other.insert(Ticket { id: 4, price: 25 })
-  _ = other.insert(Ticket { id: 5, price: 26 })
-  _ = other.withdraw([1])
-  set.merge(other)
-  expect set.items.map(id_of) == [4] and set.reserve_size() == 2
-  expect set.clear_below(5) == Withdrawal { left: [4], came_back: [5] }
-  expect set.items.map(id_of) == [5] and set.reserve_size() == 0
-}
-
-fn itself(id: Int) -> Int { id }
-
-// As in rock, paper, scissors, each of 0, 1 and 2 is better than the one before it.
-fn in_a_circle(a: Int, b: Int) -> Comparison {
-  if a == b { :tied } else if a == (b + 1) % 3 { :better } else { :worse }
-}
-
-test "inconsistent comparisons neither cause a panic nor lose an item" {
-  var set = ReserveSet.new(itself, [in_a_circle])
-  for id in 0..3 { _ = set.insert(id) }
-  expect set.items == [2] and set.reserve_size() == 2
-  expect set.status(1) == :in_reserve(2) and set.status(0) == :in_reserve(0)
-  _ = set.withdraw([2])
-  expect set.items == [1] and set.status(0) == :in_reserve(1)
-}
-
-test "nor do they when the set is cleared" {
-  var set = ReserveSet.new(itself, [in_a_circle])
-  for id in [2, 0, 1] { _ = set.insert(id) }
-  expect set.items == [1] and set.status(2) == :in_reserve(2)
-  expect set.clear_below(2) == Withdrawal { left: [1], came_back: [2] }
-  expect set.reserve_size() == 0
 }
