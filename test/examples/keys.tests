@@ -11,15 +11,13 @@ fn set_of<K: Key + Ordered + Owned + Copy>(keys: [K]) -> ParetoSet<K, K> {
 }
 
 // The first two thirds are merged with the last two, so that the sets overlap.
-fn check_merge<K: Key + Ordered + Owned + Copy>(keys: [K]) {
+fn check_merge<K: Key + Ordered + Owned + Copy>(keys: [K], in_order: [K]) {
   var set = set_of(keys[..2 * keys.size / 3])
   set.merge(set_of(keys[keys.size / 3..]))
   expect set.items.size == Set.of(keys).size
   expect every at in 1..set.items.size { set.items[at - 1] < set.items[at] }
   expect keys.all(key => set.get(key) is some(found) and found == key)
-  check_withdrawal(keys, set.items)
-  check_clearing(keys, set.items)
-  check_mass_withdrawal(keys, set.items)
+  expect set.items == in_order
 }
 
 // A set with a reserve also hashes its keys.
@@ -58,17 +56,25 @@ fn check_clearing<K: Key + Ordered + Owned + Copy>(keys: [K], in_order: [K]) {
   }
 }
 
+fn check_every_call<K: Key + Ordered + Owned + Copy>(keys: [K]) {
+  in_order = Set.of(keys).keys().sorted()
+  check_merge(keys, in_order)
+  check_withdrawal(keys, in_order)
+  check_mass_withdrawal(keys, in_order)
+  check_clearing(keys, in_order)
+}
+
 data Stop { line: Text, platform: i8 }
 
 Stop is Ordered
 
-test "a Text can be a key" (keys: List<Text>) { check_merge(keys) }
-test "so can a tuple" (keys: List<(Bool, u64, Text)>) { check_merge(keys) }
-test "so can an ordered record" (keys: List<Stop>) { check_merge(keys) }
+test "a Text can be a key" (keys: List<Text>) { check_every_call(keys) }
+test "so can a tuple" (keys: List<(Bool, u64, Text)>) { check_every_call(keys) }
+test "so can an ordered record" (keys: List<Stop>) { check_every_call(keys) }
 
 test "long lists of such keys stay in order" {
   numbers = List.filled_by(600, at => at * 7919 % 601 - 300)
-  check_merge(numbers.map(n => "{"é".repeat(n.abs() % 3)}platform {n}"))
-  check_merge(numbers.map(n => (n % 2 == 0, u64.wrap(n), "{n}")))
-  check_merge(numbers.map(n => Stop { line: "{n % 7}", platform: i8.wrap(n) }))
+  check_every_call(numbers.map(n => "{"é".repeat(n.abs() % 3)}platform {n}"))
+  check_every_call(numbers.map(n => (n % 2 == 0, u64.wrap(n), "{n}")))
+  check_every_call(numbers.map(n => Stop { line: "{n % 7}", platform: i8.wrap(n) }))
 }
