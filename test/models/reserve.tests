@@ -1,5 +1,5 @@
-// Compares a set with a reserve with a plain version, which is written from the ticket's words and
-// calls nothing of the package's.
+// Compares a set with a reserve with a plain version, which is written from the rules in NOTES.md
+// and calls nothing of the package's.
 import pareto { Comparison, ReserveSet, Withdrawal, prefer_lower }
 import random
 
@@ -166,21 +166,24 @@ fn cleared_steps(edit rng: random.Rng, limit: Int) -> List<Step> {
   steps
 }
 
-test "so does each step of a busy search" {
-  count = each(1..=3)
-  var rng = random.new(count)
-  for _ in 0..300 {
-    var trial = Trial.after(busy_steps(edit rng, 30), count)
-    trial.check_draining()
+// Each kind of search is tried, since one that's never cleared keeps more in its reserve.
+type Search = never_cleared | cleared
+
+fn Search.steps(self, edit rng: random.Rng, limit: Int) -> List<Step> {
+  match self {
+    :never_cleared => busy_steps(edit rng, limit)
+    :cleared => cleared_steps(edit rng, limit)
   }
 }
 
-test "so does each step of a busy search that's cleared" {
+test "so does each step of a busy search, whether or not it's cleared" {
+  // A search that's cleared has several rounds, so that it may be cleared more than once.
+  (search, rounds, limit) = each((Search.never_cleared, 1, 30), (Search.cleared, 3, 15))
   count = each(1..=3)
   var rng = random.new(count)
   for _ in 0..300 {
     var steps = List<Step>()
-    for _ in 0..3 { steps += cleared_steps(edit rng, 15) }
+    for _ in 0..rounds { steps += search.steps(edit rng, limit) }
     var trial = Trial.after(steps, count)
     trial.check_draining()
   }
@@ -206,20 +209,12 @@ test "a merge holds what one set would, if given the steps of both" (
   check_merges(xs, ys, zs, later, each(0..=3))
 }
 
-test "so does a merge of busy searches" {
+test "so does a merge of busy searches, whether or not they're cleared" {
+  search = each(Search.all)
   count = each(1..=3)
   var rng = random.new(count)
   for _ in 0..300 {
-    searches = List.filled_by(4, _ => busy_steps(edit rng, 12))
-    check_merges(searches[0], searches[1], searches[2], searches[3], count)
-  }
-}
-
-test "so does a merge of busy searches that are cleared" {
-  count = each(1..=3)
-  var rng = random.new(count)
-  for _ in 0..300 {
-    searches = List.filled_by(4, _ => cleared_steps(edit rng, 12))
+    searches = List.filled_by(4, _ => search.steps(edit rng, 12))
     check_merges(searches[0], searches[1], searches[2], searches[3], count)
   }
 }
