@@ -20,6 +20,10 @@ test "sets with different functions can't be merged" {
   expect best.items == [bus]
 }
 
+test "the failure says what's wrong" {
+  expect "{DifferentFunctions {}}" == "can't merge Pareto sets that have different keys or criteria"
+}
+
 // In the rest, `==` can't say whether the functions match. One that stores a NaN isn't equal to
 // anything, even itself, and two that are equal may still give different answers.
 
@@ -172,6 +176,16 @@ test "one swap in a long table is found, wherever it is" {
 
   set.merge(filled(ParetoSet.new(itself, [lower(_, _, scores), by_id]), odds))
   expect set.items == (evens + odds).sorted()
+}
+
+test "a merge that goes ahead judges the other set's reserve by this set's criteria" {
+  var a = ReserveSet.new(itself, [lower(_, _, [nan, 1.0, 2.0, 3.0])])
+  var b = ReserveSet.new(itself, [lower(_, _, [nan, 1.0, 3.0, 2.0])])
+  for id in 1..=3 { _ = b.insert(id) }
+
+  a.merge(b)
+  expect a.items == [1]
+  expect a.withdraw([1]).came_back == [2] and b.withdraw([1]).came_back == [3]
 }
 
 // Two Sets are equal whatever their order, so a stored ranking is equal to its reverse.

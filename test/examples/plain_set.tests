@@ -1,6 +1,6 @@
 // Inserting, looking up and merging, in a plain set.
 import pareto { ParetoSet }
-import ../support/journeys { Journey, key_of, named, plain_set_of }
+import ../support/journeys { Journey, journey, key_of, named, plain_set_of }
 
 const bus = named("bus", 15, 300)
 const coach = named("coach", 25, 240)
@@ -9,7 +9,7 @@ const train = named("train", 40, 120)
 
 test "trade-offs are all kept, in order of key" {
   var best = plain_set_of<Text>([])
-  for journey in [train, bus, plane] { expect best.insert(journey) == :added([]) }
+  for one in [train, bus, plane] { expect best.insert(one) == :added([]) }
   expect best.items == [bus, plane, train]
 }
 
@@ -46,6 +46,12 @@ test "an item with a member's key is taken for that member" {
   expect best.items == [bus, train]
 }
 
+test "a displaced member's key can be used again" {
+  var best = plain_set_of([journey(1, 25, 240), journey(2, 25, 120)])
+  expect best.insert(journey(1, 10, 300)) == :added([])
+  expect best.items.map(key_of) == [1, 2]
+}
+
 test "items that tie on everything are kept together, and displaced together" {
   var best = plain_set_of([train])
   tram = Journey { ..train, key: "tram" }
@@ -56,7 +62,7 @@ test "items that tie on everything are kept together, and displaced together" {
 
 test "with no criteria, everything is kept" {
   var all = ParetoSet<Journey<Text>, Text>.new(key_of, [])
-  for journey in [train, bus, train] { _ = all.insert(journey) }
+  for one in [train, bus, train] { _ = all.insert(one) }
   expect all.items == [bus, train]
 }
 
@@ -73,4 +79,18 @@ test "a merge keeps items from different sets that tie" {
   var best = plain_set_of([tram])
   best.merge(plain_set_of([train]))
   expect best.items == [train, tram]
+}
+
+// Up to 32 newcomers are put in place one by one, and more are sorted in.
+test "a merge leaves the members in order of key, however many it adds" {
+  all = List.filled_by(each(64, 66), key => journey(key, key, 100 - key))
+  var best = plain_set_of(all.filter(one => one.key % 2 == 0))
+  best.merge(plain_set_of(all.filter(one => one.key % 2 == 1)))
+  expect best.items == all and all.all(one => best.get(one.key) == one)
+}
+
+test "a merge takes the other set's item for a repeat if it has a member's key" {
+  var best = plain_set_of([journey(1, 50, 120)])
+  best.merge(plain_set_of([journey(1, 10, 60)]))
+  expect best.items == [journey(1, 50, 120)]
 }

@@ -1,5 +1,5 @@
 // The ready-made comparisons of scores.
-import pareto { prefer_higher, prefer_lower }
+import pareto { Comparison, ReserveSet, Withdrawal, prefer_higher, prefer_lower }
 
 test "scores are compared in either direction" {
   expect prefer_lower(1, 2) == :better and prefer_lower(2, 1) == :worse
@@ -34,4 +34,23 @@ test "scores with several parts are compared by their first difference" {
 
   expect prefer_lower(spoiled, (5.0, 0.0 / 0.0)) == :tied
   expect prefer_higher(spoiled, (5.0, 0.0 / 0.0)) == :tied
+}
+
+data Offer { id: Int, scores: [F64; 2] }
+
+fn id_of(offer: Offer) -> Int { offer.id }
+
+fn by_score(a: Offer, b: Offer, which: Int) -> Comparison {
+  prefer_lower(a.scores[which], b.scores[which])
+}
+
+test "an item whose score is a NaN comes back like any other" {
+  nan = 0.0 / 0.0
+  var set = ReserveSet.new(id_of, [by_score(_, _, 0), by_score(_, _, 1)])
+  for at, scores in [[10.0, 60.0], [nan, 90.0], [nan, 70.0], [20.0, 80.0], [nan, 70.0]] {
+    _ = set.insert(Offer { id: at + 1, scores })
+  }
+
+  expect set.withdraw([1]) == Withdrawal { left: [1], came_back: [3, 4, 5] }
+  expect set.status(2) is :in_reserve(_) and set.reserve_size() == 1
 }

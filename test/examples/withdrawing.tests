@@ -1,7 +1,7 @@
 // Inserting in a set with a reserve, withdrawing from it, and merging those withdrawals.
 import pareto { DifferentFunctions, ReserveSet, Withdrawal }
 import random
-import ../support/journeys { Journey, by_fare, key_of, named, reserve_set_of }
+import ../support/journeys { Journey, by_fare, journey, key_of, named, reserve_set_of }
 
 type Journeys = ReserveSet<Journey<Text>, Text>
 
@@ -42,6 +42,12 @@ test "a key in play is a repeat whatever its scores, and a beaten newcomer joins
   expect set.get("coach") == coach
 }
 
+test "a displaced member's key can't be used again" {
+  var set = reserve_set_of([journey(1, 25, 240), journey(2, 25, 120)])
+  expect set.insert(journey(1, 10, 300)) == :repeated
+  expect set.items.map(key_of) == [2]
+}
+
 test "a withdrawal brings back what nothing else beats, and a second changes nothing" {
   var set = timetable()
   expect set.withdraw(["train"]) == Withdrawal { left: ["train"], came_back: ["coach", "minibus"] }
@@ -57,6 +63,19 @@ test "keys that are withdrawn together don't come back in between" {
   report = set.withdraw(["minibus", "train", "coach", "train"])
   expect report == Withdrawal { left: ["train"], came_back: ["slow"] }
   expect set.items == [bus, plane, slow] and set.reserve_size() == 0
+}
+
+// Up to 32 members are removed one by one, and more in one pass.
+test "each member that leaves makes way for its spare, however many leave" {
+  members = List.filled_by(40, at => journey(at + 1, 2 * (at + 1), 99 - at))
+  spares = members.map(member => journey(100 + member.key, member.fare + 1, member.minutes))
+  var set = reserve_set_of(members + spares)
+
+  count = each(32, 33)
+  left = List.filled_by(count, at => at + 1)
+  came_back = left.map(key => 100 + key)
+  expect set.withdraw(left.reversed()) == Withdrawal { left, came_back }
+  expect set.items.size == 40 and set.reserve_size() == 40 - count
 }
 
 test "a key is withdrawn for good, even if it's in reserve or unknown" {
@@ -102,6 +121,13 @@ test "either side's withdrawal wins a merge, and merging again changes nothing" 
     expect both.status("slow") == :in_reserve("coach")
     expect both.status("ferry") == :withdrawn and both.status("train") == :withdrawn
   }
+}
+
+test "a merge takes the other set's item for a repeat if its key is in reserve" {
+  var set = reserve_set_of([journey(1, 10, 60), journey(2, 50, 120)])
+  set.merge(reserve_set_of([journey(2, 5, 30)]))
+  expect set.items == [journey(1, 10, 60)]
+  expect set.withdraw([1]).came_back == [2] and set.items == [journey(2, 50, 120)]
 }
 
 test "a merge that's refused takes neither items nor withdrawals" {
