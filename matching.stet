@@ -113,13 +113,6 @@ fn ParetoSet.ranks_like(self, other: ParetoSet<Item, K>, at: Size, ours: [Item])
   true
 }
 
-fn ask<Item>(criteria: [Criterion<Item>], at: Size, a: Item, b: Item) -> Comparison {
-  require at < criteria.size
-  claim result == verdict(criteria, at, a, b)
-
-  criteria[at](a, b)
-}
-
 // The claims on a merge are written in terms of these definitions, which are never compiled.
 
 // The sets have equally many criteria, and each function looks like its counterpart.

@@ -289,18 +289,6 @@ pub fn ReserveSet.merge(edit self, take other: ReserveSet<Item, K>) fails Differ
   _ = @place_again(waiting)
 }
 
-fn into_values<K: Key + Owned, Item: Owned>(take map: Map<K, Item>) -> List<Item> {
-  spec entries = (old map).entry_list()
-
-  claim every x: Item {
-    holds(result, x) == any entry in entries { identical(entry.value, x) }
-  }
-
-  var values = List<Item>()
-  for (_, value) in take map.into_list() { values.push(value) }
-  values
-}
-
 // Puts the items whose keys are unknown in the reserve, and returns those keys, to be placed.
 fn ReserveSet.take_in(edit self, take items: List<Item>) -> List<K> {
   spec before = old self
@@ -395,31 +383,6 @@ fn ReserveSet.members_among(self, keys: [K]) -> List<K> {
   }
 
   sorted_without_repeats(found)
-}
-
-fn sorted_without_repeats<K: Ordered + Owned>(take keys: List<K>) -> List<K> {
-  claim is_rising(result) and every key: K { result.has(key) == (old keys).has(key) }
-
-  keys.sort()
-  keys.dedup()
-  keys
-}
-
-// Removes the items with these keys from a list that's in order of key.
-fn remove_each<Item, K: Ordered>(edit items: List<Item>, key_of: fn(Item) -> K, keys: [K]) {
-  spec was_in_order = is_in_key_order(old items, key_of)
-
-  claim if was_in_order { is_in_key_order(items, key_of) }
-  claim if was_in_order {
-    every x: Item {
-      holds(items, x) == (holds(old items, x) and not keys.has(key_of(x)))
-    }
-  }
-
-  for key in keys {
-    at = position(items, key_of, key)
-    if at < items.size and key_of(items[at]) == key { _ = items.remove(at) }
-  }
 }
 
 // Clears below a higher cut-off than the set's, but brings nothing back yet.
@@ -901,13 +864,3 @@ fn beater_in_turn<Item>(
 }
 
 const tries_in_turn = 8
-
-// Moves the shorter list onto the longer, or a run of ever better items would take quadratic time.
-fn join<K: Equal>(edit keys: List<K>, take more: List<K>) {
-  claim every key: K {
-    keys.has(key) == ((old keys).has(key) or (old more).has(key))
-  }
-
-  if more.size > keys.size { swap(edit keys, edit more) }
-  keys.append(more)
-}
