@@ -163,13 +163,3 @@ pub spec fn are_equal_at<Item>(xs: [Criterion<Item>], ys: [Criterion<Item>], at:
 
   0 <= at < xs.size and at < ys.size and xs[at] == ys[at]
 }
-
-// A set whose functions act like ours is as good as one that was built with ours.
-proof fn fits_our_functions<Item: Owned, K: Key + Ordered + Owned>(
-  ours: ParetoSet<Item, K>,
-  theirs: ParetoSet<Item, K>,
-) {
-  require theirs.is_valid(), ours.criteria.size == theirs.criteria.size, ours.acts_like(theirs)
-
-  claim is_in_key_order(theirs.items, ours.key_of) and has_no_loser(ours.criteria, theirs.items)
-}

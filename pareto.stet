@@ -9,13 +9,20 @@ pub module
 must not panic
 
 // The two kinds of set.
-part plain, reserve, in_play
+part plain, reserve/set
+
+// The steps that a set with a reserve takes.
+part reserve/taking_out, reserve/placing, reserve/merging
 
 // What they're built from.
 part scores, scan, by_key, best_first, matching, lists
 
-// What the claims' words mean, and what only the prover needs.
-part definitions, proofs/beating, proofs/instances
+// What the public claims' words mean.
+part definitions, reserve/definitions, reserve/states
+
+// What only the prover needs.
+part proofs/beating, proofs/in_play, proofs/taking_out, proofs/placing, proofs/merging
+part proofs/instances
 
 // How one item fares against another on a single criterion.
 pub type Comparison = better | tied | worse

@@ -1,0 +1,393 @@
+// Finds an item its place, which is among the members or in the list of one that beats it.
+
+part of pareto
+
+// Finds a place for each of these keys that's still in reserve, and returns those that became
+// members, in order. The best go first, or a crowd could become members, each scanning the rest,
+// only for a later item to displace them all.
+fn ReserveSet.place_again(edit self, take keys: List<K>) -> List<K> {
+  spec before = old self
+  spec is_fair = before.is_tidy() and before.is_lean()
+
+  claim @has_same_functions(before) and @has_same_withdrawals(before)
+  claim if is_fair {
+    @has_placed(before, old keys) and lists_members_lost(result, self, before)
+  }
+
+  contenders = @list_plainly_beaten(keys)
+  @place_each(@best_first(contenders))
+}
+
+// Lists each item behind a member that beats it, if a few tries find one, and returns the other
+// keys that are in reserve. Most items then needn't be sorted.
+fn ReserveSet.list_plainly_beaten(edit self, take keys: List<K>) -> List<K> {
+  spec before = old self
+  spec is_fair = before.is_tidy() and before.is_lean()
+
+  claim identical(self, ReserveSet { ..before, behind: @behind, turn: @turn })
+  claim if is_fair { @is_tidy() and @is_lean() }
+  claim if is_fair {
+    every k: K {
+      if @is_stranded(k) {
+        before.is_stranded(k) and (result.has(k) or not (old keys).has(k))
+      }
+    }
+  }
+
+  var rest = List<K>()
+  for done, key in take keys {
+    invariant if is_fair { @is_tidy() and @is_lean() }
+    invariant if is_fair {
+      every k: K {
+        if @is_stranded(k) {
+          before.is_stranded(k) and (rest.has(k) or not (old keys)[..done].has(k))
+        }
+      }
+    }
+
+    spec start = self
+    item = @reserve.get(key) else continue
+    @turn = @next_turn()
+    if beater_in_turn(@items, @turn, @criteria, item) is some(at) {
+      if edit @behind.get(@key_of(@items[at])) is some(listed) { listed.push(key) }
+
+      // Every member has a list, so the item did join one.
+      prove if is_fair {
+        is_listed(@behind, @key_of(@items[at]), (old keys)[done])
+          and not @is_stranded((old keys)[done])
+      }
+
+      prove every m: K {
+        every k: K {
+          if is_listed(start.behind, m, k) { is_listed(@behind, m, k) }
+        }
+      }
+
+      prove every k: K { not @is_stranded(k) or start.is_stranded(k) }
+    } else {
+      rest.push(key)
+    }
+  }
+
+  rest
+}
+
+// Returns those of the keys that are in reserve, with no item after one that it beats.
+fn ReserveSet.best_first(self, keys: [K]) -> List<K> {
+  claim if @is_tidy() {
+    every key in keys { result.has(key) or not @reserve.has(key) }
+  }
+
+  // No answer shows this, but it's why nothing that comes back is displaced by the next.
+  claim if @is_tidy() {
+    every j in 0..result.size {
+      every i in 0..j {
+        @reserve.get(result[i]) is some(earlier)
+          and @reserve.get(result[j]) is some(later)
+          and not beats(@criteria, later, earlier)
+      }
+    }
+  }
+
+  var items = List<read Item>()
+  for at, key in keys {
+    invariant if @is_tidy() {
+      every k in keys[..at] {
+        not @reserve.has(k) or any item in items { @key_of(item) == k }
+      }
+    }
+
+    invariant if @is_tidy() {
+      every item in items { @is_in_reserve(item) }
+    }
+
+    if @reserve.get(key) is some(item) { items.push(item) }
+  }
+
+  sort_best_first(edit items, @criteria)
+  items.map(item => @key_of(item))
+}
+
+// Places these keys of the reserve one by one, and returns those that became members, in order.
+fn ReserveSet.place_each(edit self, take keys: List<K>) -> List<K> {
+  spec before = old self
+  spec is_fair = before.is_tidy() and before.is_lean()
+
+  claim @has_same_functions(before) and @has_same_withdrawals(before)
+  claim if is_fair {
+    @has_placed(before, old keys) and lists_members_lost(result, self, before)
+  }
+
+  var added = List<K>()
+  for at, key in take keys {
+    invariant @has_same_functions(before) and @has_same_withdrawals(before)
+    invariant if is_fair { @has_placed(before, (old keys)[..at]) }
+    invariant if is_fair {
+      every k in added { not before.has_member(k) }
+    }
+
+    invariant if is_fair {
+      every k: K { not @has_member(k) or before.has_member(k) or added.has(k) }
+    }
+
+    spec start = self
+    item = @reserve.swap_remove(key) else continue
+    prove if is_fair { @is_tidy() }
+    prove if is_fair {
+      every k: K { not @is_stranded(k) or (k != key and start.is_stranded(k)) }
+    }
+
+    prove if is_fair { start.has_gained(self, item) }
+    if @place(@key_of(item), item) is :added(_) {
+      // No member beat it, so it was stranded from the start, and wasn't a member then.
+      prove if is_fair { start.is_stranded(key) }
+      prove if is_fair { not before.has_member(key) }
+      prove if is_fair {
+        every k: K { not @has_member(k) or start.has_member(k) or k == key }
+      }
+
+      added.push(key)
+    }
+  }
+
+  // If the comparisons are inconsistent, one that's added may be displaced by the next.
+  added.retain(key => @behind.has(key))
+  sorted_without_repeats(added)
+}
+
+// Makes an item a member, or lists it behind one that beats it. Its key mustn't be in the set.
+fn ReserveSet.place(edit self, take key: K, take item: Item) -> Placement<K> {
+  spec newcomer = old item
+  spec before = old self
+  spec is_fair = before.is_tidy()
+    and old key == before.key_of(newcomer)
+    and not before.has_in_play(old key)
+    and not before.is_withdrawn(old key)
+
+  claim @has_same_functions(before) and @has_same_withdrawals(before)
+  claim result is :added(_) | :beaten_by(_)
+  claim if is_fair { @is_tidy() }
+  claim if is_fair and before.is_lean() { @is_lean() }
+  claim if is_fair { @has_gained(before, newcomer) }
+  claim if is_fair { @bears_out(before, newcomer, result) }
+  claim if is_fair {
+    every other: K { not @is_stranded(other) or before.is_stranded(other) }
+  }
+
+  @turn = @next_turn()
+  match challenge_in_turn(edit @items, @turn, @criteria, item) {
+    :lost_to(at) => {
+      member = @key_of(@items[at])
+      if edit @behind.get(member) is some(keys) { keys.push(@key_of(item)) }
+      _ = @reserve.put(key, item)
+
+      // Every member has a list, so the item did join one.
+      prove if is_fair {
+        is_listed(@behind, member, old key) and not @is_stranded(old key)
+      }
+
+      prove every m: K {
+        every k: K {
+          if is_listed(before.behind, m, k) { is_listed(@behind, m, k) }
+        }
+      }
+
+      prove if is_fair {
+        every other: K { not @is_stranded(other) or before.is_stranded(other) }
+      }
+
+      prove if is_fair { @is_tidy() }
+      prove if is_fair { @has_gained(before, newcomer) }
+      :beaten_by(member)
+    }
+    :displaced(losers) => {
+      displaced = losers.map(loser => @key_of(loser))
+
+      // The newcomer beats the losers, and so beats all that was behind them.
+      beaten = demote(losers, edit @reserve, edit @behind, @key_of)
+      _ = @behind.put(@key_of(item), beaten)
+      @items.insert(position(@items, @key_of, key), item)
+
+      // The members are in order, and no key is in two places.
+      prove if is_fair { holds(@items, newcomer) }
+      prove if is_fair { @bears_out(before, newcomer, :added(displaced)) }
+      prove if is_fair { is_in_key_order(@items, @key_of) }
+      proof if is_fair { leaves_no_loser(@criteria, before.items, @items, newcomer) }
+      prove if is_fair {
+        every k: K {
+          displaced.has(k) == any member in before.items {
+            @key_of(member) == k and beats(@criteria, newcomer, member)
+          }
+        }
+      }
+
+      prove if is_fair {
+        every k: K {
+          @has_member(k) == (k == old key or (before.has_member(k) and not displaced.has(k)))
+        }
+      }
+
+      prove if is_fair {
+        every k: K {
+          @reserve.has(k) == (before.reserve.has(k) or displaced.has(k))
+        }
+      }
+
+      prove if is_fair { @is_tidy() }
+
+      // The losers are still in play.
+      prove if is_fair {
+        every member in before.items {
+          @is_in_reserve(member) == beats(@criteria, newcomer, member)
+        }
+      }
+
+      prove if is_fair {
+        every x: Item {
+          if before.is_in_reserve(x) { @is_in_reserve(x) }
+        }
+      }
+
+      prove if is_fair {
+        every x: Item {
+          if @is_in_reserve(x) { before.is_in_reserve(x) or holds(before.items, x) }
+        }
+      }
+
+      prove if is_fair {
+        every x: Item {
+          @is_in_reserve(x)
+            == (before.is_in_reserve(x)
+              or (holds(before.items, x) and beats(@criteria, newcomer, x)))
+        }
+      }
+
+      prove if is_fair { @has_gained(before, newcomer) }
+
+      // They and all that was behind them are behind the newcomer, so nothing is stranded.
+      prove if is_fair {
+        every member in before.items {
+          if beats(@criteria, newcomer, member) {
+            is_listed(@behind, old key, @key_of(member))
+          } else {
+            holds(@items, member)
+          }
+        }
+      }
+
+      prove if is_fair {
+        every member in before.items {
+          every k: K {
+            if is_listed(before.behind, @key_of(member), k) {
+              is_listed(
+                @behind,
+                if beats(@criteria, newcomer, member) { old key } else { @key_of(member) },
+                k,
+              )
+            }
+          }
+        }
+      }
+
+      prove if is_fair {
+        every other: K {
+          if displaced.has(other) { not @is_stranded(other) }
+        }
+      }
+
+      prove if is_fair {
+        every other: K {
+          displaced.has(other) or identical(@reserve.get(other), before.reserve.get(other))
+        }
+      }
+
+      prove if is_fair {
+        every other: K { not @is_stranded(other) or before.is_stranded(other) }
+      }
+
+      :added(displaced)
+    }
+  }
+}
+
+// Moves former members to the reserve. Returns their keys, and those that were listed behind them.
+fn demote<Item: Owned, K: Key + Ordered + Owned>(
+  take losers: List<Item>,
+  edit reserve: Map<K, Item>,
+  edit behind: Map<K, List<K>>,
+  key_of: fn(Item) -> K,
+) -> List<K> {
+  spec all = old losers
+
+  claim has_taken_lists(old behind, behind, all.map(key_of), result)
+  claim every loser in all { result.has(key_of(loser)) }
+  claim come_from(old behind, all.map(key_of), result)
+  claim has_stored(old reserve, reserve, all, key_of)
+
+  var beaten = List<K>()
+  for at, loser in take losers {
+    invariant has_taken_lists(old behind, behind, all[..at].map(key_of), beaten)
+    invariant every done in all[..at] { beaten.has(key_of(done)) }
+    invariant come_from(old behind, all[..at].map(key_of), beaten)
+    invariant has_stored(old reserve, reserve, all[..at], key_of)
+
+    join(edit beaten, behind.swap_remove(key_of(loser)) else [])
+    beaten.push(key_of(loser))
+    _ = reserve.put(key_of(loser), loser)
+  }
+
+  beaten
+}
+
+fn ReserveSet.next_turn(self) -> Size {
+  if @turn + 1 < @items.size { @turn + 1 } else { 0 }
+}
+
+// A scan from the start would list most of the reserve behind the member with the lowest key, and
+// pass it all on to the next when that one's withdrawn. So a few others are tried first. It's only
+// a few, since the scan may end at once where they'd all be in vain.
+fn challenge_in_turn<Item: Owned>(
+  edit members: List<Item>,
+  turn: Size,
+  criteria: [Criterion<Item>],
+  newcomer: Item,
+) -> Outcome<Item> {
+  spec before = old members
+
+  // These are the claims of `challenge`.
+  claim if result is :lost_to(at) { at < members.size }
+  claim if result is :lost_to(_) { identical(members, before) }
+  claim if are_consistent(criteria) and result is :lost_to(at) {
+    beats(criteria, members[at], newcomer)
+  }
+
+  claim if are_consistent(criteria)
+      and has_no_loser(criteria, before)
+      and result is :displaced(losers) {
+    is_unbeaten(criteria, newcomer, before)
+      and identical(losers, before.filter(member => beats(criteria, newcomer, member)))
+      and identical(members, before.filter(member => not beats(criteria, newcomer, member)))
+  }
+
+  if beater_in_turn(members, turn, criteria, newcomer) is some(at) { return :lost_to(at) }
+  challenge(edit members, criteria, newcomer)
+}
+
+// Returns the position of a member that beats the item, from the few whose turn it is.
+fn beater_in_turn<Item>(
+  members: [Item],
+  turn: Size,
+  criteria: [Criterion<Item>],
+  item: Item,
+) -> Size? {
+  claim if result is some(at) { at < members.size }
+  claim if are_consistent(criteria) and result is some(at) { beats(criteria, members[at], item) }
+
+  for at in turn..min(turn + tries_in_turn, members.size) {
+    if winner(criteria, members[at], item) == :first { return at }
+  }
+
+  none
+}
+
+const tries_in_turn = 8
