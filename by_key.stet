@@ -31,7 +31,7 @@ fn interleave<Item, K: Ordered>(
   key_of: fn(Item) -> K,
 ) {
   spec incoming = old more
-  spec is_fair = is_in_key_order(old items, key_of)
+  spec can_be_joined = is_in_key_order(old items, key_of)
     and is_in_key_order(incoming, key_of)
     and every a in old items {
       every b in incoming { key_of(a) != key_of(b) }
@@ -41,7 +41,7 @@ fn interleave<Item, K: Ordered>(
     holds(items, x) == (holds(old items, x) or holds(incoming, x))
   }
 
-  claim if is_fair { is_in_key_order(items, key_of) }
+  claim if can_be_joined { is_in_key_order(items, key_of) }
 
   if more.size > max_one_by_one {
     items.append(more)
@@ -54,7 +54,7 @@ fn interleave<Item, K: Ordered>(
       holds(items, x) == (holds(old items, x) or holds(incoming[..done], x))
     }
 
-    prove if is_fair {
+    prove if can_be_joined {
       every x in items { key_of(x) != key_of(item) }
     }
 

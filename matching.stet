@@ -55,10 +55,10 @@ fn ParetoSet.agrees_with(self, other: ParetoSet<Item, K>) -> Bool {
 fn ParetoSet.ranks_like(self, other: ParetoSet<Item, K>, at: Size, ours: [Item]) -> Bool {
   require at < @criteria.size, at < other.criteria.size
   spec both = ours + other.items
-  spec are_fair = are_consistent(@criteria) and are_consistent(other.criteria)
+  spec are_both_consistent = are_consistent(@criteria) and are_consistent(other.criteria)
 
   claim if rank_alike(@criteria, other.criteria, at, both) { result }
-  claim if result and are_fair { rank_alike(@criteria, other.criteria, at, both) }
+  claim if result and are_both_consistent { rank_alike(@criteria, other.criteria, at, both) }
 
   var members = List<read Item>()
   for item in ours { members.push(item) }
@@ -66,20 +66,20 @@ fn ParetoSet.ranks_like(self, other: ParetoSet<Item, K>, at: Size, ours: [Item])
   prove members.size == both.size and every i in 0..both.size { identical(members[i], both[i]) }
 
   // A consistent criterion is an order that the sort can follow.
-  prove if are_fair {
+  prove if are_both_consistent {
     is_strict_weak_order(members, (a, b) => verdict(@criteria, at, a, b) == :better)
   }
 
-  prove if are_fair {
+  prove if are_both_consistent {
     is_strict_weak_order(members, (a, b) => ask(@criteria, at, a, b) == :better)
   }
 
   members.sort_with((a, b) => ask(@criteria, at, a, b) == :better)
-  prove if are_fair {
+  prove if are_both_consistent {
     members.sorted((a, b) => ask(@criteria, at, a, b) == :better)
   }
 
-  prove if are_fair {
+  prove if are_both_consistent {
     every j in 0..members.size {
       every i in 0..j { verdict(@criteria, at, members[j], members[i]) != :better }
     }
@@ -89,7 +89,7 @@ fn ParetoSet.ranks_like(self, other: ParetoSet<Item, K>, at: Size, ours: [Item])
     any member in members { identical(member, x) }
   }
 
-  prove if are_fair {
+  prove if are_both_consistent {
     every j in 0..members.size {
       every i in 0..j { verdict(@criteria, at, members[i], members[j]) != :worse }
     }
@@ -97,7 +97,7 @@ fn ParetoSet.ranks_like(self, other: ParetoSet<Item, K>, at: Size, ours: [Item])
 
   for i in 1..members.size {
     // Both criteria are transitive, so what they say of neighbors settles every other pair.
-    invariant if are_fair {
+    invariant if are_both_consistent {
       every k in 0..min(i, members.size) {
         every j in 0..k {
           verdict(@criteria, at, members[j], members[k])

@@ -9,28 +9,28 @@ pub type Best = ParetoSet<Int, Int>
 
 // Whatever is inserted, the set holds exactly the items that comparing every pair would leave.
 pub fn search(empty: Best, items: [Int]) -> Best {
-  spec is_fair =
+  spec is_new_search =
     empty.is_valid() and empty.items.is_empty() and keys_agree(items, items, empty.key_of)
 
   claim result.has_same_functions(empty)
-  claim if is_fair { result.is_valid() }
-  claim if is_fair {
+  claim if is_new_search { result.is_valid() }
+  claim if is_new_search {
     every x: Int {
       holds(result.items, x) == (holds(items, x) and is_unbeaten(empty.criteria, x, items))
     }
   }
 
   // Nothing is thrown away unless a member that's still there beats it.
-  claim if is_fair { covers(result, items) }
+  claim if is_new_search { covers(result, items) }
 
   var set = copy empty
   for at, item in items {
-    invariant if is_fair { set.is_valid() }
-    invariant if is_fair {
+    invariant if is_new_search { set.is_valid() }
+    invariant if is_new_search {
       every member in set.items { holds(items[..at], member) }
     }
 
-    invariant if is_fair { covers(set, items[..at]) }
+    invariant if is_new_search { covers(set, items[..at]) }
 
     _ = set.insert(item)
   }

@@ -4,8 +4,7 @@ part of pareto
 
 // The same items are in play, none of these keys is stranded, and no other has become so.
 spec fn ReserveSet.has_placed(self, before: ReserveSet<Item, K>, keys: [K]) -> Bool {
-  @is_tidy()
-    and @is_lean()
+  @is_valid_mid_call()
     and (every key: K {
       not @is_stranded(key) or (before.is_stranded(key) and not keys.has(key))
     })

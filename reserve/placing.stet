@@ -7,10 +7,10 @@ part of pareto
 // only for a later item to displace them all.
 fn ReserveSet.place_again(edit self, take keys: List<K>) -> List<K> {
   spec before = old self
-  spec is_fair = before.is_tidy() and before.is_lean()
+  spec was_valid_mid_call = before.is_valid_mid_call()
 
   claim @has_same_functions(before) and @has_same_withdrawals(before)
-  claim if is_fair {
+  claim if was_valid_mid_call {
     @has_placed(before, old keys) and lists_members_lost(result, self, before)
   }
 
@@ -22,11 +22,11 @@ fn ReserveSet.place_again(edit self, take keys: List<K>) -> List<K> {
 // keys that are in reserve. Most items then needn't be sorted.
 fn ReserveSet.list_plainly_beaten(edit self, take keys: List<K>) -> List<K> {
   spec before = old self
-  spec is_fair = before.is_tidy() and before.is_lean()
+  spec was_valid_mid_call = before.is_valid_mid_call()
 
   claim identical(self, ReserveSet { ..before, behind: @behind, turn: @turn })
-  claim if is_fair { @is_tidy() and @is_lean() }
-  claim if is_fair {
+  claim if was_valid_mid_call { @is_valid_mid_call() }
+  claim if was_valid_mid_call {
     every k: K {
       if @is_stranded(k) {
         before.is_stranded(k) and (result.has(k) or not (old keys).has(k))
@@ -36,8 +36,8 @@ fn ReserveSet.list_plainly_beaten(edit self, take keys: List<K>) -> List<K> {
 
   var rest = List<K>()
   for done, key in take keys {
-    invariant if is_fair { @is_tidy() and @is_lean() }
-    invariant if is_fair {
+    invariant if was_valid_mid_call { @is_valid_mid_call() }
+    invariant if was_valid_mid_call {
       every k: K {
         if @is_stranded(k) {
           before.is_stranded(k) and (rest.has(k) or not (old keys)[..done].has(k))
@@ -52,7 +52,7 @@ fn ReserveSet.list_plainly_beaten(edit self, take keys: List<K>) -> List<K> {
       if edit @behind.get(@key_of(@items[at])) is some(listed) { listed.push(key) }
 
       // Every member has a list, so the item did join one.
-      prove if is_fair {
+      prove if was_valid_mid_call {
         is_listed(@behind, @key_of(@items[at]), (old keys)[done])
           and not @is_stranded((old keys)[done])
       }
@@ -74,12 +74,12 @@ fn ReserveSet.list_plainly_beaten(edit self, take keys: List<K>) -> List<K> {
 
 // Returns those of the keys that are in reserve, with no item after one that it beats.
 fn ReserveSet.best_first(self, keys: [K]) -> List<K> {
-  claim if @is_tidy() {
+  claim if @fields_agree() {
     every key in keys { result.has(key) or not @reserve.has(key) }
   }
 
   // No answer shows this, but it's why nothing that comes back is displaced by the next.
-  claim if @is_tidy() {
+  claim if @fields_agree() {
     every j in 0..result.size {
       every i in 0..j {
         @reserve.get(result[i]) is some(earlier)
@@ -91,13 +91,13 @@ fn ReserveSet.best_first(self, keys: [K]) -> List<K> {
 
   var items = List<read Item>()
   for at, key in keys {
-    invariant if @is_tidy() {
+    invariant if @fields_agree() {
       every k in keys[..at] {
         not @reserve.has(k) or any item in items { @key_of(item) == k }
       }
     }
 
-    invariant if @is_tidy() {
+    invariant if @fields_agree() {
       every item in items { @is_in_reserve(item) }
     }
 
@@ -111,38 +111,38 @@ fn ReserveSet.best_first(self, keys: [K]) -> List<K> {
 // Places these keys of the reserve one by one, and returns those that became members, in order.
 fn ReserveSet.place_each(edit self, take keys: List<K>) -> List<K> {
   spec before = old self
-  spec is_fair = before.is_tidy() and before.is_lean()
+  spec was_valid_mid_call = before.is_valid_mid_call()
 
   claim @has_same_functions(before) and @has_same_withdrawals(before)
-  claim if is_fair {
+  claim if was_valid_mid_call {
     @has_placed(before, old keys) and lists_members_lost(result, self, before)
   }
 
   var added = List<K>()
   for at, key in take keys {
     invariant @has_same_functions(before) and @has_same_withdrawals(before)
-    invariant if is_fair { @has_placed(before, (old keys)[..at]) }
-    invariant if is_fair {
+    invariant if was_valid_mid_call { @has_placed(before, (old keys)[..at]) }
+    invariant if was_valid_mid_call {
       every k in added { not before.has_member(k) }
     }
 
-    invariant if is_fair {
+    invariant if was_valid_mid_call {
       every k: K { not @has_member(k) or before.has_member(k) or added.has(k) }
     }
 
     spec start = self
     item = @reserve.swap_remove(key) else continue
-    prove if is_fair { @is_tidy() }
-    prove if is_fair {
+    prove if was_valid_mid_call { @fields_agree() }
+    prove if was_valid_mid_call {
       every k: K { not @is_stranded(k) or (k != key and start.is_stranded(k)) }
     }
 
-    prove if is_fair { start.has_gained(self, item) }
+    prove if was_valid_mid_call { start.has_gained(self, item) }
     if @place(@key_of(item), item) is :added(_) {
       // No member beat it, so it was stranded from the start, and wasn't a member then.
-      prove if is_fair { start.is_stranded(key) }
-      prove if is_fair { not before.has_member(key) }
-      prove if is_fair {
+      prove if was_valid_mid_call { start.is_stranded(key) }
+      prove if was_valid_mid_call { not before.has_member(key) }
+      prove if was_valid_mid_call {
         every k: K { not @has_member(k) or start.has_member(k) or k == key }
       }
 
@@ -159,18 +159,18 @@ fn ReserveSet.place_each(edit self, take keys: List<K>) -> List<K> {
 fn ReserveSet.place(edit self, take key: K, take item: Item) -> Placement<K> {
   spec newcomer = old item
   spec before = old self
-  spec is_fair = before.is_tidy()
+  spec is_new = before.fields_agree()
     and old key == before.key_of(newcomer)
     and not before.has_in_play(old key)
     and not before.is_withdrawn(old key)
 
   claim @has_same_functions(before) and @has_same_withdrawals(before)
   claim result is :added(_) | :beaten_by(_)
-  claim if is_fair { @is_tidy() }
-  claim if is_fair and before.is_lean() { @is_lean() }
-  claim if is_fair { @has_gained(before, newcomer) }
-  claim if is_fair { @bears_out(before, newcomer, result) }
-  claim if is_fair {
+  claim if is_new { @fields_agree() }
+  claim if is_new and before.has_forgotten_cleared_keys() { @has_forgotten_cleared_keys() }
+  claim if is_new { @has_gained(before, newcomer) }
+  claim if is_new { @bears_out(before, newcomer, result) }
+  claim if is_new {
     every other: K { not @is_stranded(other) or before.is_stranded(other) }
   }
 
@@ -182,7 +182,7 @@ fn ReserveSet.place(edit self, take key: K, take item: Item) -> Placement<K> {
       _ = @reserve.put(key, item)
 
       // Every member has a list, so the item did join one.
-      prove if is_fair {
+      prove if is_new {
         is_listed(@behind, member, old key) and not @is_stranded(old key)
       }
 
@@ -192,12 +192,12 @@ fn ReserveSet.place(edit self, take key: K, take item: Item) -> Placement<K> {
         }
       }
 
-      prove if is_fair {
+      prove if is_new {
         every other: K { not @is_stranded(other) or before.is_stranded(other) }
       }
 
-      prove if is_fair { @is_tidy() }
-      prove if is_fair { @has_gained(before, newcomer) }
+      prove if is_new { @fields_agree() }
+      prove if is_new { @has_gained(before, newcomer) }
       :beaten_by(member)
     }
     :displaced(losers) => {
@@ -209,11 +209,11 @@ fn ReserveSet.place(edit self, take key: K, take item: Item) -> Placement<K> {
       @items.insert(position(@items, @key_of, key), item)
 
       // The members are in order, and no key is in two places.
-      prove if is_fair { holds(@items, newcomer) }
-      prove if is_fair { @bears_out(before, newcomer, :added(displaced)) }
-      prove if is_fair { is_in_key_order(@items, @key_of) }
-      proof if is_fair { leaves_no_loser(@criteria, before.items, @items, newcomer) }
-      prove if is_fair {
+      prove if is_new { holds(@items, newcomer) }
+      prove if is_new { @bears_out(before, newcomer, :added(displaced)) }
+      prove if is_new { is_in_key_order(@items, @key_of) }
+      proof if is_new { leaves_no_loser(@criteria, before.items, @items, newcomer) }
+      prove if is_new {
         every k: K {
           displaced.has(k) == any member in before.items {
             @key_of(member) == k and beats(@criteria, newcomer, member)
@@ -221,40 +221,40 @@ fn ReserveSet.place(edit self, take key: K, take item: Item) -> Placement<K> {
         }
       }
 
-      prove if is_fair {
+      prove if is_new {
         every k: K {
           @has_member(k) == (k == old key or (before.has_member(k) and not displaced.has(k)))
         }
       }
 
-      prove if is_fair {
+      prove if is_new {
         every k: K {
           @reserve.has(k) == (before.reserve.has(k) or displaced.has(k))
         }
       }
 
-      prove if is_fair { @is_tidy() }
+      prove if is_new { @fields_agree() }
 
       // The losers are still in play.
-      prove if is_fair {
+      prove if is_new {
         every member in before.items {
           @is_in_reserve(member) == beats(@criteria, newcomer, member)
         }
       }
 
-      prove if is_fair {
+      prove if is_new {
         every x: Item {
           if before.is_in_reserve(x) { @is_in_reserve(x) }
         }
       }
 
-      prove if is_fair {
+      prove if is_new {
         every x: Item {
           if @is_in_reserve(x) { before.is_in_reserve(x) or holds(before.items, x) }
         }
       }
 
-      prove if is_fair {
+      prove if is_new {
         every x: Item {
           @is_in_reserve(x)
             == (before.is_in_reserve(x)
@@ -262,10 +262,10 @@ fn ReserveSet.place(edit self, take key: K, take item: Item) -> Placement<K> {
         }
       }
 
-      prove if is_fair { @has_gained(before, newcomer) }
+      prove if is_new { @has_gained(before, newcomer) }
 
       // They and all that was behind them are behind the newcomer, so nothing is stranded.
-      prove if is_fair {
+      prove if is_new {
         every member in before.items {
           if beats(@criteria, newcomer, member) {
             is_listed(@behind, old key, @key_of(member))
@@ -275,7 +275,7 @@ fn ReserveSet.place(edit self, take key: K, take item: Item) -> Placement<K> {
         }
       }
 
-      prove if is_fair {
+      prove if is_new {
         every member in before.items {
           every k: K {
             if is_listed(before.behind, @key_of(member), k) {
@@ -289,19 +289,19 @@ fn ReserveSet.place(edit self, take key: K, take item: Item) -> Placement<K> {
         }
       }
 
-      prove if is_fair {
+      prove if is_new {
         every other: K {
           if displaced.has(other) { not @is_stranded(other) }
         }
       }
 
-      prove if is_fair {
+      prove if is_new {
         every other: K {
           displaced.has(other) or identical(@reserve.get(other), before.reserve.get(other))
         }
       }
 
-      prove if is_fair {
+      prove if is_new {
         every other: K { not @is_stranded(other) or before.is_stranded(other) }
       }
 

@@ -61,7 +61,7 @@ pub fn ReserveSet.new(
 pub fn ReserveSet.get(self, key: K) -> read Item? {
   claim terminates
   claim if result is some(found) { holds(@items, found) and @key_of(found) == key }
-  claim if @is_tidy() { (result is not none) == @has_member(key) }
+  claim if @fields_agree() { (result is not none) == @has_member(key) }
 
   find_member(@items, @key_of, key)
 }
@@ -204,7 +204,7 @@ pub fn ReserveSet.merge(edit self, take other: ReserveSet<Item, K>) fails Differ
   spec before = old self
   spec given = old other
   spec was_valid = before.is_valid()
-  spec is_fair = was_valid and given.is_valid() and before.has_same_functions(given)
+  spec are_compatible = was_valid and given.is_valid() and before.has_same_functions(given)
 
   claim terminates
   claim if was_valid { @is_valid() }
@@ -233,7 +233,7 @@ pub fn ReserveSet.merge(edit self, take other: ReserveSet<Item, K>) fails Differ
     }
   }
 
-  claim if is_fair {
+  claim if are_compatible {
     every x: Item {
       @is_in_play(x)
         == (not @is_withdrawn(@key_of(x))
@@ -266,23 +266,23 @@ pub fn ReserveSet.merge(edit self, take other: ReserveSet<Item, K>) fails Differ
   spec midway = self
   their_reserve = into_values(take other.reserve)
   spec spares = their_reserve
-  prove if is_fair {
+  prove if are_compatible {
     every x: Item { holds(their_reserve, x) == given.is_in_reserve(x) }
   }
 
   // No key is both a member's and in their reserve, so only a key of ours makes one a repeat.
-  proof if is_fair {
+  proof if are_compatible {
     keys_are_unique(given)
     keys_are_unique(before)
     keys_are_unique(emptied)
     keys_are_unique(midway)
   }
 
-  prove if is_fair { keys_agree(given.items, given.items, @key_of) }
-  prove if is_fair { keys_agree(spares, spares, @key_of) }
+  prove if are_compatible { keys_agree(given.items, given.items, @key_of) }
+  prove if are_compatible { keys_agree(spares, spares, @key_of) }
   join(edit waiting, @take_in(their_reserve))
-  prove if is_fair { midway.has_gained_all(emptied, given.items) }
-  prove if is_fair { @has_gained_all(midway, spares) }
+  prove if are_compatible { midway.has_gained_all(emptied, given.items) }
+  prove if are_compatible { @has_gained_all(midway, spares) }
 
   // Their members go first, since those usually beat most of their reserve.
   _ = @place_each(their_members)

@@ -1,14 +1,23 @@
 // The states that a set with a reserve can be in.
+//
+// Between calls it `is_valid`, and each key in reserve is listed behind a member that beats it. In
+// the middle of a withdrawal, a clearing or a merge it only `is_valid_mid_call`. Some keys are then
+// stranded, and the call places each of those before it returns.
 
 part of pareto
 
-// Every call keeps this true.
+// Every public call keeps this true.
 pub spec fn ReserveSet.is_valid(self) -> Bool {
-  @is_tidy() and @is_lean() and every key: K { not @is_stranded(key) }
+  @is_valid_mid_call() and every key: K { not @is_stranded(key) }
+}
+
+// All that's missing is that stranded keys have yet to be placed. Each step of a call keeps this.
+pub spec fn ReserveSet.is_valid_mid_call(self) -> Bool {
+  @fields_agree() and @has_forgotten_cleared_keys()
 }
 
 // The members are as a plain set's would be, and have a list each. No key is in two places.
-pub spec fn ReserveSet.is_tidy(self) -> Bool {
+pub spec fn ReserveSet.fields_agree(self) -> Bool {
   are_consistent(@criteria)
     and is_in_key_order(@items, @key_of)
     and has_no_loser(@criteria, @items)
@@ -20,7 +29,7 @@ pub spec fn ReserveSet.is_tidy(self) -> Bool {
 }
 
 // No key below the cut-off is stored as withdrawn, or in a member's list.
-pub spec fn ReserveSet.is_lean(self) -> Bool {
+pub spec fn ReserveSet.has_forgotten_cleared_keys(self) -> Bool {
   every key: K {
     if @is_below_cut_off(key) {
       not @withdrawn.has(key) and every member: K { not is_listed(@behind, member, key) }
@@ -28,8 +37,7 @@ pub spec fn ReserveSet.is_lean(self) -> Bool {
   }
 }
 
-// The key is in reserve, but isn't listed behind a member that beats it. That's only so in the
-// middle of a withdrawal, a clearing or a merge.
+// The key is in reserve, but isn't listed behind a member that beats it.
 pub spec fn ReserveSet.is_stranded(self, key: K) -> Bool {
   @reserve.get(key) is some(item) and not any member in @items {
     beats(@criteria, member, item) and is_listed(@behind, @key_of(member), key)

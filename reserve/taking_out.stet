@@ -9,14 +9,14 @@ data Gap<K> { left: List<K>, waiting: List<K> }
 // Withdraws the keys, but brings nothing back yet.
 fn ReserveSet.take_out(edit self, take keys: List<K>) -> Gap<K> {
   spec before = old self
-  spec is_fair = before.is_tidy() and before.is_lean()
+  spec was_valid_mid_call = before.is_valid_mid_call()
 
   claim @has_same_functions(before) and identical(@cut_off, before.cut_off)
   claim every key: K {
     @is_withdrawn(key) == (before.is_withdrawn(key) or (old keys).has(key))
   }
 
-  claim if is_fair { @has_gap(before, result) }
+  claim if was_valid_mid_call { @has_gap(before, result) }
 
   left = @members_among(keys)
   waiting = @strike_out(keys)
@@ -27,28 +27,28 @@ fn ReserveSet.take_out(edit self, take keys: List<K>) -> Gap<K> {
   }
 
   // Either way, just the withdrawn members are gone. So only the waiting keys can be stranded.
-  prove if is_fair { is_in_key_order(@items, @key_of) }
-  prove if is_fair {
+  prove if was_valid_mid_call { is_in_key_order(@items, @key_of) }
+  prove if was_valid_mid_call {
     every x: Item {
       holds(@items, x) == (holds(before.items, x) and not (old keys).has(@key_of(x)))
     }
   }
 
-  prove if is_fair {
+  prove if was_valid_mid_call {
     every key: K {
       @has_member(key) == (before.has_member(key) and not @is_withdrawn(key))
     }
   }
 
-  prove if is_fair { @is_tidy() and @is_lean() }
-  prove if is_fair { @has_stranded_only(before, waiting) }
+  prove if was_valid_mid_call { @is_valid_mid_call() }
+  prove if was_valid_mid_call { @has_stranded_only(before, waiting) }
   Gap { left, waiting }
 }
 
 // Returns those of the keys that are members', each once and in order.
 fn ReserveSet.members_among(self, keys: [K]) -> List<K> {
   claim is_rising(result)
-  claim if @is_tidy() {
+  claim if @fields_agree() {
     every key: K { result.has(key) == (keys.has(key) and @has_member(key)) }
   }
 
@@ -81,18 +81,18 @@ fn ReserveSet.strike_out(edit self, take keys: List<K>) -> List<K> {
 fn ReserveSet.take_out_below(edit self, take cut_off: K) -> Gap<K> {
   proved require not @is_cleared_up_to(cut_off)
   spec before = old self
-  spec is_fair = before.is_tidy() and before.is_lean()
+  spec was_valid_mid_call = before.is_valid_mid_call()
 
   claim @has_same_functions(before) and @cut_off == old cut_off
   claim every key: K {
     @is_withdrawn(key) == (before.is_withdrawn(key) or key < old cut_off)
   }
 
-  claim if is_fair { @has_gap(before, result) }
+  claim if was_valid_mid_call { @has_gap(before, result) }
 
   gap = @take_out(@keys_in_play_below(cut_off))
   spec emptied = self
-  prove if is_fair {
+  prove if was_valid_mid_call {
     every key: K { not (@has_in_play(key) and key < cut_off) }
   } by {
     keys_are_unique(self)
@@ -103,8 +103,8 @@ fn ReserveSet.take_out_below(edit self, take cut_off: K) -> Gap<K> {
   @cut_off = cut_off
 
   // No key that was forgotten is in play, so none is stranded.
-  prove if is_fair { @is_tidy() }
-  prove if is_fair {
+  prove if was_valid_mid_call { @fields_agree() }
+  prove if was_valid_mid_call {
     every key: K { not @is_stranded(key) or emptied.is_stranded(key) }
   }
 
@@ -113,7 +113,7 @@ fn ReserveSet.take_out_below(edit self, take cut_off: K) -> Gap<K> {
 
 fn ReserveSet.keys_in_play_below(self, cut_off: K) -> List<K> {
   claim every key in result { key < cut_off }
-  claim if @is_tidy() {
+  claim if @fields_agree() {
     every key: K { result.has(key) == (@has_in_play(key) and key < cut_off) }
   }
 
