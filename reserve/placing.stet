@@ -151,7 +151,7 @@ fn ReserveSet.place_each(edit self, take keys: List<K>) -> List<K> {
   }
 
   // If the comparisons are inconsistent, one that's added may be displaced by the next.
-  added.retain(key => @behind.has(key))
+  added.retain(key => @is_member_key(key))
   sorted_without_repeats(added)
 }
 
@@ -390,4 +390,8 @@ fn beater_in_turn<Item>(
   none
 }
 
+// This only affects speed, and which of the members that beat an item it's listed behind. More
+// tries spread the reserve better, but are all wasted on an item that few members beat. In the
+// middle load of test/heavy_use.stet, a withdrawal took about 2.5 ms with 1 try, 0.3 ms with 4, and
+// 0.1 ms with either 8 or 16.
 const tries_in_turn = 8

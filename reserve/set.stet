@@ -83,7 +83,7 @@ pub fn ReserveSet.status(self, key: K) -> Status<K> {
   }
 
   if @get(key) is not none { return :member }
-  if @is_cleared(key) or @withdrawn.has(key) { return :withdrawn }
+  if @is_withdrawn_key(key) { return :withdrawn }
   item = @reserve.get(key) else return :unknown
 
   // Only inconsistent comparisons can leave no member that beats it. Even those mustn't cause a
@@ -291,10 +291,17 @@ pub fn ReserveSet.merge(edit self, take other: ReserveSet<Item, K>) fails Differ
 
 // Says why an item with this key would be turned away.
 fn ReserveSet.refusal(self, key: K) -> Placement<K>? {
-  if @is_cleared(key) or @withdrawn.has(key) { return :withdrawn }
-  if @behind.has(key) or @reserve.has(key) { return :repeated }
+  if @is_withdrawn_key(key) { return :withdrawn }
+  if @is_member_key(key) or @reserve.has(key) { return :repeated }
   none
 }
+
+// Each member has a list in `behind`, even if it's empty, and no other key has one. Looking there
+// is quicker than searching the members, which makes a key at each step.
+fn ReserveSet.is_member_key(self, key: K) -> Bool { @behind.has(key) }
+
+// A key that's been cleared is withdrawn too, though it isn't stored.
+fn ReserveSet.is_withdrawn_key(self, key: K) -> Bool { @is_cleared(key) or @withdrawn.has(key) }
 
 fn ReserveSet.is_cleared(self, key: K) -> Bool { @cut_off is some(cut_off) and key < cut_off }
 

@@ -52,9 +52,11 @@ fn ReserveSet.members_among(self, keys: [K]) -> List<K> {
     every key: K { result.has(key) == (keys.has(key) and @has_member(key)) }
   }
 
+  // A key needn't be copyable, so it's made again from its member. The quick test spares the other
+  // keys that search.
   var found = List<K>()
   for key in keys {
-    if @behind.has(key) and @get(key) is some(member) { found.push(@key_of(member)) }
+    if @is_member_key(key) and @get(key) is some(member) { found.push(@key_of(member)) }
   }
 
   sorted_without_repeats(found)
@@ -123,6 +125,8 @@ fn ReserveSet.keys_in_play_below(self, cut_off: K) -> List<K> {
     if key < cut_off { keys.push(@key_of(item)) }
   }
 
+  // If the fields agree, this drops nothing. It's here so that the first claim needn't assume that,
+  // and so `clear_below` is proved to withdraw no higher key even if comparisons are inconsistent.
   keys.into_filtered(key => key < cut_off)
 }
 
