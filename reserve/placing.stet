@@ -1,11 +1,14 @@
 // Finds an item its place, which is among the members or in the list of one that beats it.
+//
+// `place_item` places one item that isn't in the set. `place_in_given_order` takes keys out of the
+// reserve and does that for each. `place_best_first` chooses a quick order for it first.
 
 part of pareto
 
 // Finds a place for each of these keys that's still in reserve, and returns those that became
 // members, in order. The best go first, or a crowd could become members, each scanning the rest,
 // only for a later item to displace them all.
-fn ReserveSet.place_again(edit self, take keys: List<K>) -> List<K> {
+fn ReserveSet.place_best_first(edit self, take keys: List<K>) -> List<K> {
   spec before = old self
   spec was_valid_mid_call = before.is_valid_mid_call()
 
@@ -15,7 +18,7 @@ fn ReserveSet.place_again(edit self, take keys: List<K>) -> List<K> {
   }
 
   contenders = @list_plainly_beaten(keys)
-  @place_each(@best_first(contenders))
+  @place_in_given_order(@sorted_best_first(contenders))
 }
 
 // Lists each item behind a member that beats it, if a few tries find one, and returns the other
@@ -45,25 +48,10 @@ fn ReserveSet.list_plainly_beaten(edit self, take keys: List<K>) -> List<K> {
       }
     }
 
-    spec start = self
     item = @reserve.get(key) else continue
     @turn = @next_turn()
     if beater_in_turn(@items, @turn, @criteria, item) is some(at) {
-      if edit @behind.get(@key_of(@items[at])) is some(listed) { listed.push(key) }
-
-      // Every member has a list, so the item did join one.
-      prove if was_valid_mid_call {
-        is_listed(@behind, @key_of(@items[at]), (old keys)[done])
-          and not @is_stranded((old keys)[done])
-      }
-
-      prove every m: K {
-        every k: K {
-          if is_listed(start.behind, m, k) { is_listed(@behind, m, k) }
-        }
-      }
-
-      prove every k: K { not @is_stranded(k) or start.is_stranded(k) }
+      @list_behind(@key_of(@items[at]), key)
     } else {
       rest.push(key)
     }
@@ -73,7 +61,7 @@ fn ReserveSet.list_plainly_beaten(edit self, take keys: List<K>) -> List<K> {
 }
 
 // Returns those of the keys that are in reserve, with no item after one that it beats.
-fn ReserveSet.best_first(self, keys: [K]) -> List<K> {
+fn ReserveSet.sorted_best_first(self, keys: [K]) -> List<K> {
   claim if @fields_agree() {
     every key in keys { result.has(key) or not @reserve.has(key) }
   }
@@ -109,7 +97,7 @@ fn ReserveSet.best_first(self, keys: [K]) -> List<K> {
 }
 
 // Places these keys of the reserve one by one, and returns those that became members, in order.
-fn ReserveSet.place_each(edit self, take keys: List<K>) -> List<K> {
+fn ReserveSet.place_in_given_order(edit self, take keys: List<K>) -> List<K> {
   spec before = old self
   spec was_valid_mid_call = before.is_valid_mid_call()
 
@@ -138,7 +126,7 @@ fn ReserveSet.place_each(edit self, take keys: List<K>) -> List<K> {
     }
 
     prove if was_valid_mid_call { start.has_gained(self, item) }
-    if @place(@key_of(item), item) is :added(_) {
+    if @place_item(@key_of(item), item) is :added(_) {
       // No member beat it, so it was stranded from the start, and wasn't a member then.
       prove if was_valid_mid_call { start.is_stranded(key) }
       prove if was_valid_mid_call { not before.has_member(key) }
@@ -156,13 +144,10 @@ fn ReserveSet.place_each(edit self, take keys: List<K>) -> List<K> {
 }
 
 // Makes an item a member, or lists it behind one that beats it. Its key mustn't be in the set.
-fn ReserveSet.place(edit self, take key: K, take item: Item) -> Placement<K> {
+fn ReserveSet.place_item(edit self, take key: K, take item: Item) -> Placement<K> {
   spec newcomer = old item
   spec before = old self
-  spec is_new = before.fields_agree()
-    and old key == before.key_of(newcomer)
-    and not before.has_in_play(old key)
-    and not before.is_withdrawn(old key)
+  spec is_new = before.can_place(newcomer) and old key == before.key_of(newcomer)
 
   claim @has_same_functions(before) and @has_same_withdrawals(before)
   claim result is :added(_) | :beaten_by(_)
@@ -170,34 +155,20 @@ fn ReserveSet.place(edit self, take key: K, take item: Item) -> Placement<K> {
   claim if is_new and before.has_forgotten_cleared_keys() { @has_forgotten_cleared_keys() }
   claim if is_new { @has_gained(before, newcomer) }
   claim if is_new { @bears_out(before, newcomer, result) }
-  claim if is_new {
-    every other: K { not @is_stranded(other) or before.is_stranded(other) }
-  }
+  claim if is_new { @has_stranded_none(before) }
 
   @turn = @next_turn()
-  match challenge_in_turn(edit @items, @turn, @criteria, item) {
+  outcome = match beater_in_turn(@items, @turn, @criteria, item) {
+    some(at) => Outcome<Item>.lost_to(at)
+    none => challenge(edit @items, @criteria, item)
+  }
+
+  match take outcome {
     :lost_to(at) => {
-      member = @key_of(@items[at])
-      if edit @behind.get(member) is some(keys) { keys.push(@key_of(item)) }
+      (member, listed) = (@key_of(@items[at]), @key_of(item))
       _ = @reserve.put(key, item)
-
-      // Every member has a list, so the item did join one.
-      prove if is_new {
-        is_listed(@behind, member, old key) and not @is_stranded(old key)
-      }
-
-      prove every m: K {
-        every k: K {
-          if is_listed(before.behind, m, k) { is_listed(@behind, m, k) }
-        }
-      }
-
-      prove if is_new {
-        every other: K { not @is_stranded(other) or before.is_stranded(other) }
-      }
-
-      prove if is_new { @fields_agree() }
-      prove if is_new { @has_gained(before, newcomer) }
+      prove if is_new { @fields_agree() and @has_gained(before, newcomer) }
+      @list_behind(member, listed)
       :beaten_by(member)
     }
     :displaced(losers) => {
@@ -207,105 +178,37 @@ fn ReserveSet.place(edit self, take key: K, take item: Item) -> Placement<K> {
       beaten = demote(losers, edit @reserve, edit @behind, @key_of)
       _ = @behind.put(@key_of(item), beaten)
       @items.insert(position(@items, @key_of, key), item)
-
-      // The members are in order, and no key is in two places.
-      prove if is_new { holds(@items, newcomer) }
-      prove if is_new { @bears_out(before, newcomer, :added(displaced)) }
-      prove if is_new { is_in_key_order(@items, @key_of) }
-      proof if is_new { leaves_no_loser(@criteria, before.items, @items, newcomer) }
-      prove if is_new {
-        every k: K {
-          displaced.has(k) == any member in before.items {
-            @key_of(member) == k and beats(@criteria, newcomer, member)
-          }
-        }
-      }
-
-      prove if is_new {
-        every k: K {
-          @has_member(k) == (k == old key or (before.has_member(k) and not displaced.has(k)))
-        }
-      }
-
-      prove if is_new {
-        every k: K {
-          @reserve.has(k) == (before.reserve.has(k) or displaced.has(k))
-        }
-      }
-
-      prove if is_new { @fields_agree() }
-
-      // The losers are still in play.
-      prove if is_new {
-        every member in before.items {
-          @is_in_reserve(member) == beats(@criteria, newcomer, member)
-        }
-      }
-
-      prove if is_new {
-        every x: Item {
-          if before.is_in_reserve(x) { @is_in_reserve(x) }
-        }
-      }
-
-      prove if is_new {
-        every x: Item {
-          if @is_in_reserve(x) { before.is_in_reserve(x) or holds(before.items, x) }
-        }
-      }
-
-      prove if is_new {
-        every x: Item {
-          @is_in_reserve(x)
-            == (before.is_in_reserve(x)
-              or (holds(before.items, x) and beats(@criteria, newcomer, x)))
-        }
-      }
-
-      prove if is_new { @has_gained(before, newcomer) }
-
-      // They and all that was behind them are behind the newcomer, so nothing is stranded.
-      prove if is_new {
-        every member in before.items {
-          if beats(@criteria, newcomer, member) {
-            is_listed(@behind, old key, @key_of(member))
-          } else {
-            holds(@items, member)
-          }
-        }
-      }
-
-      prove if is_new {
-        every member in before.items {
-          every k: K {
-            if is_listed(before.behind, @key_of(member), k) {
-              is_listed(
-                @behind,
-                if beats(@criteria, newcomer, member) { old key } else { @key_of(member) },
-                k,
-              )
-            }
-          }
-        }
-      }
-
-      prove if is_new {
-        every other: K {
-          if displaced.has(other) { not @is_stranded(other) }
-        }
-      }
-
-      prove if is_new {
-        every other: K {
-          displaced.has(other) or identical(@reserve.get(other), before.reserve.get(other))
-        }
-      }
-
-      prove if is_new {
-        every other: K { not @is_stranded(other) or before.is_stranded(other) }
+      proof if is_new {
+        displacing_keeps_the_rules(before, self, newcomer, displaced)
       }
 
       :added(displaced)
+    }
+  }
+}
+
+// Lists a key of the reserve behind a member. If that member beats its item, it's no longer
+// stranded.
+fn ReserveSet.list_behind(edit self, member: K, take key: K) {
+  spec before = old self
+
+  claim identical(self, ReserveSet { ..before, behind: @behind })
+  claim @has_stranded_none(before)
+  claim if before.fields_agree() { @fields_agree() }
+  claim if before.is_valid_mid_call() and @reserve.has(old key) { @is_valid_mid_call() }
+  claim if before.fields_agree()
+      and @reserve.get(old key) is some(item)
+      and @is_beaten_by(item, member) {
+    not @is_stranded(old key)
+  }
+
+  if edit @behind.get(member) is some(listed) { listed.push(key) }
+
+  // Every member has a list, so the key did join one. No key left one.
+  prove if before.fields_agree() and @has_member(member) { is_listed(@behind, member, old key) }
+  prove every m: K {
+    every k: K {
+      if is_listed(before.behind, m, k) { is_listed(@behind, m, k) }
     }
   }
 }
@@ -343,37 +246,11 @@ fn ReserveSet.next_turn(self) -> Size {
   if @turn + 1 < @items.size { @turn + 1 } else { 0 }
 }
 
+// Returns the position of a member that beats the item, from the few whose turn it is.
+//
 // A scan from the start would list most of the reserve behind the member with the lowest key, and
 // pass it all on to the next when that one's withdrawn. So a few others are tried first. It's only
 // a few, since the scan may end at once where they'd all be in vain.
-fn challenge_in_turn<Item: Owned>(
-  edit members: List<Item>,
-  turn: Size,
-  criteria: [Criterion<Item>],
-  newcomer: Item,
-) -> Outcome<Item> {
-  spec before = old members
-
-  // These are the claims of `challenge`.
-  claim if result is :lost_to(at) { at < members.size }
-  claim if result is :lost_to(_) { identical(members, before) }
-  claim if are_consistent(criteria) and result is :lost_to(at) {
-    beats(criteria, members[at], newcomer)
-  }
-
-  claim if are_consistent(criteria)
-      and has_no_loser(criteria, before)
-      and result is :displaced(losers) {
-    is_unbeaten(criteria, newcomer, before)
-      and identical(losers, before.filter(member => beats(criteria, newcomer, member)))
-      and identical(members, before.filter(member => not beats(criteria, newcomer, member)))
-  }
-
-  if beater_in_turn(members, turn, criteria, newcomer) is some(at) { return :lost_to(at) }
-  challenge(edit members, criteria, newcomer)
-}
-
-// Returns the position of a member that beats the item, from the few whose turn it is.
 fn beater_in_turn<Item>(
   members: [Item],
   turn: Size,

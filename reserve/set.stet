@@ -115,7 +115,7 @@ pub fn ReserveSet.insert(edit self, take item: Item) -> Placement<K> {
   claim if was_valid { @bears_out(before, newcomer, result) }
 
   key = @key_of(item)
-  @refusal(key) else @place(key, item)
+  @refusal(key) else @place_item(key, item)
 }
 
 // Withdraws these keys for good, even those that the set has never seen, and brings back the items
@@ -144,7 +144,7 @@ pub fn ReserveSet.withdraw(edit self, take keys: List<K>) -> Withdrawal<K> {
   claim if was_valid { lists_members_lost(result.came_back, self, before) }
 
   Gap { left, waiting } = @take_out(keys)
-  came_back = @place_again(waiting)
+  came_back = @place_best_first(waiting)
   proof if was_valid { only_the_withdrawn_leave(before, self) }
   Withdrawal { left, came_back }
 }
@@ -194,7 +194,7 @@ pub fn ReserveSet.clear_below(edit self, take cut_off: K) -> Withdrawal<K> {
   }
 
   Gap { left, waiting } = @take_out_below(cut_off)
-  came_back = @place_again(waiting)
+  came_back = @place_best_first(waiting)
   proof if was_valid { only_the_withdrawn_leave(before, self) }
   Withdrawal { left, came_back }
 }
@@ -285,8 +285,8 @@ pub fn ReserveSet.merge(edit self, take other: ReserveSet<Item, K>) fails Differ
   prove if are_compatible { @has_gained_all(midway, spares) }
 
   // Their members go first, since those usually beat most of their reserve.
-  _ = @place_each(their_members)
-  _ = @place_again(waiting)
+  _ = @place_in_given_order(their_members)
+  _ = @place_best_first(waiting)
 }
 
 // Says why an item with this key would be turned away.
