@@ -1,40 +1,72 @@
 // Decides whether two sets have the same functions, which a merge has to know first.
+//
+// Each `decide_x` works out the definition `x`, which is at the end of this file.
 
 part of pareto
 
-// Compares the functions one by one, since a NaN in any of them would make whole lists unequal.
-fn ParetoSet.matches(self, other: ParetoSet<Item, K>) -> Bool {
-  claim if result { @criteria.size == other.criteria.size }
-  claim result == @looks_like(other)
-  claim if @has_same_functions(other) { result }
+type KeyOf<Item, K> = fn(Item) -> K
 
-  if differ(@key_of, other.key_of) or @criteria.size != other.criteria.size { return false }
+// All that the check reads, borrowed from a set of either kind.
+data SetView<Item: Owned, K: Key + Ordered + Owned> {
+  key_of: read KeyOf<Item, K>,
+  criteria: [Criterion<Item>],
+  items: [Item],
+}
+
+fn ParetoSet.view(self) -> SetView<Item, K> {
+  SetView { key_of: @key_of, criteria: @criteria, items: @items }
+}
+
+fn ReserveSet.view(self) -> SetView<Item, K> {
+  SetView { key_of: @key_of, criteria: @criteria, items: @items }
+}
+
+spec fn SetView.as_plain(self) -> ParetoSet<Item, K> {
+  ParetoSet { key_of: @key_of, criteria: @criteria, items: @items }
+}
+
+fn SetView.check_functions(self, other: SetView<Item, K>) fails DifferentFunctions {
+  if not @decide_looks_like(other) or not @decide_acts_like(other) { fail DifferentFunctions {} }
+}
+
+// Compares the functions one by one, since a NaN in any of them would make whole lists unequal.
+fn SetView.decide_looks_like(self, other: SetView<Item, K>) -> Bool {
+  claim if result { @criteria.size == other.criteria.size }
+  claim result == @as_plain().looks_like(other.as_plain())
+  claim if @as_plain().has_same_functions(other.as_plain()) { result }
+
+  if not decide_look_alike(@key_of, other.key_of) or @criteria.size != other.criteria.size {
+    return false
+  }
+
   for at, criterion in @criteria {
     prove look_alike_at(@criteria, other.criteria, at) == look_alike(criterion, other.criteria[at])
     prove look_alike_at(@criteria, @criteria, at)
-    if differ(criterion, other.criteria[at]) { return false }
+    if not decide_look_alike(criterion, other.criteria[at]) { return false }
   }
 
   true
 }
 
 // A function that stores a NaN isn't even equal to itself, so two of those are compared by name.
-fn differ<F: Equal + Shown>(a: F, b: F) -> Bool {
-  claim result == not look_alike(a, b)
+fn decide_look_alike<F: Equal + Shown>(a: F, b: F) -> Bool {
+  claim result == look_alike(a, b)
 
-  if a == b { return false }
-  not has_nan(a) or not has_nan(b) or "{a}" != "{b}"
+  if a == b { return true }
+  has_nan(a) and has_nan(b) and "{a}" == "{b}"
 }
 
-// Functions that match may still give different answers. Two that store a NaN were only compared by
-// name, so they're tried on both sets' members. Two that are equal may tell equal arguments apart,
-// as by a Set's order. Those are tried on the other set's members alone, which is all that a merge
-// relies on, so that adding a small set to a large one doesn't sort the large one.
-fn ParetoSet.agrees_with(self, other: ParetoSet<Item, K>) -> Bool {
+// Functions that look alike may still give different answers. Two that store a NaN were only
+// compared by name, so they're tried on both sets' members. Two that are equal may tell equal
+// arguments apart, as by a Set's order. Those are tried on the other set's members alone, which is
+// all that a merge relies on, so that adding a small set to a large one doesn't sort the large one.
+fn SetView.decide_acts_like(self, other: SetView<Item, K>) -> Bool {
   require @criteria.size == other.criteria.size
+  spec our_set = @as_plain()
+  spec their_set = other.as_plain()
 
-  claim if @acts_like(other) { result }
-  claim if result and @is_valid() and other.is_valid() { @acts_like(other) }
+  claim if our_set.acts_like(their_set) { result }
+  claim if result and our_set.is_valid() and their_set.is_valid() { our_set.acts_like(their_set) }
 
   if other.items.any(item => @key_of(item) != other.key_of(item)) { return false }
   if @key_of != other.key_of and @items.any(item => @key_of(item) != other.key_of(item)) {
@@ -43,7 +75,7 @@ fn ParetoSet.agrees_with(self, other: ParetoSet<Item, K>) -> Bool {
 
   for at, criterion in @criteria {
     ours = if criterion == other.criteria[at] { @items[..0] } else { @items[..] }
-    if not @ranks_like(other, at, ours) { return false }
+    if not @decide_rank_alike(other, at, ours) { return false }
   }
 
   true
@@ -52,7 +84,7 @@ fn ParetoSet.agrees_with(self, other: ParetoSet<Item, K>) -> Bool {
 // Whether the two criteria at this position put `ours` and the other set's members in the same
 // order. Once those are sorted, it's enough to ask about neighbors, so this takes O(n log n)
 // comparisons.
-fn ParetoSet.ranks_like(self, other: ParetoSet<Item, K>, at: Size, ours: [Item]) -> Bool {
+fn SetView.decide_rank_alike(self, other: SetView<Item, K>, at: Size, ours: [Item]) -> Bool {
   require at < @criteria.size, at < other.criteria.size
   spec both = ours + other.items
   spec are_both_consistent = are_consistent(@criteria) and are_consistent(other.criteria)

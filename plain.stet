@@ -112,7 +112,7 @@ pub fn ParetoSet.merge(edit self, take other: ParetoSet<Item, K>) fails Differen
     }
   }
 
-  if not @matches(other) or not @agrees_with(other) { fail DifferentFunctions {} }
+  @view().check_functions(other.view())
   proof if were_valid { fits_our_functions(self, other) }
 
   var newcomers = List<Item>()

@@ -242,12 +242,7 @@ pub fn ReserveSet.merge(edit self, take other: ReserveSet<Item, K>) fails Differ
     }
   }
 
-  // The members are lent to plain sets, so that the functions get the very same checks.
-  ours = ParetoSet { key_of: @key_of, criteria: @criteria, items: @items.take() }
-  theirs = ParetoSet { key_of: other.key_of, criteria: other.criteria, items: take other.items }
-  is_match = ours.matches(theirs) and ours.agrees_with(theirs)
-  @items = take ours.items
-  if not is_match { fail DifferentFunctions {} }
+  @view().check_functions(other.view())
 
   // Nothing comes back until all that will be in play is known. Otherwise a crowd could become
   // members, only to be withdrawn or displaced by the merge's next step.
@@ -262,7 +257,7 @@ pub fn ReserveSet.merge(edit self, take other: ReserveSet<Item, K>) fails Differ
     @has_stranded_only(before, waiting) and @has_lost_the_withdrawn(before)
   }
 
-  their_members = @take_in(take theirs.items)
+  their_members = @take_in(take other.items)
   spec midway = self
   their_reserve = into_values(take other.reserve)
   spec spares = their_reserve
