@@ -21,13 +21,13 @@ fn sorted_without_repeats<K: Ordered + Owned>(take keys: List<K>) -> List<K> {
 }
 
 fn into_values<K: Key + Owned, Item: Owned>(take map: Map<K, Item>) -> List<Item> {
-  spec entries = (old map).entry_list()
-
-  claim every x: Item {
-    holds(result, x) == any entry in entries { identical(entry.value, x) }
-  }
+  claim identical(result, values_of(old map))
 
   var values = List<Item>()
   for (_, value) in take map.into_list() { values.push(value) }
   values
+}
+
+spec fn values_of<K: Key + Owned, Item: Owned>(map: Map<K, Item>) -> [Item] {
+  map.entry_list().map(entry => entry.value)
 }

@@ -2,6 +2,36 @@
 
 part of pareto
 
+// Takes out what another set has cleared and withdrawn. Returns the keys that wait to be placed.
+fn ReserveSet.take_out_theirs(edit self, take cut_off: K?, take withdrawn: Set<K>) -> List<K> {
+  spec before = old self
+
+  claim @has_same_functions(before)
+  claim every key: K {
+    @is_cleared_up_to(key)
+      == (before.is_cleared_up_to(key) or (old cut_off is some(theirs) and key <= theirs))
+  }
+
+  claim every key: K {
+    @is_withdrawn(key)
+      == (before.is_withdrawn(key)
+        or (old withdrawn).has(key)
+        or (old cut_off is some(theirs) and key < theirs))
+  }
+
+  claim if before.is_valid_mid_call() {
+    @has_stranded_only(before, result) and @has_lost_the_withdrawn(before)
+  }
+
+  var waiting = List<K>()
+  if take cut_off is some(theirs) and @is_new_cut_off(theirs) {
+    waiting = @take_out_below(theirs).waiting
+  }
+
+  join(edit waiting, @take_out(withdrawn.into_list()).waiting)
+  waiting
+}
+
 // Puts the items whose keys are unknown in the reserve, and returns those keys, to be placed.
 fn ReserveSet.take_in(edit self, take items: List<Item>) -> List<K> {
   spec before = old self

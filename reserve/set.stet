@@ -246,38 +246,14 @@ pub fn ReserveSet.merge(edit self, take other: ReserveSet<Item, K>) fails Differ
 
   // Nothing comes back until all that will be in play is known. Otherwise a crowd could become
   // members, only to be withdrawn or displaced by the merge's next step.
-  var waiting = List<K>()
-  if take other.cut_off is some(cut_off) and @is_new_cut_off(cut_off) {
-    waiting = @take_out_below(cut_off).waiting
-  }
-
-  join(edit waiting, @take_out((take other.withdrawn).into_list()).waiting)
+  var waiting = @take_out_theirs(take other.cut_off, take other.withdrawn)
   spec emptied = self
-  prove if was_valid {
-    @has_stranded_only(before, waiting) and @has_lost_the_withdrawn(before)
-  }
-
   their_members = @take_in(take other.items)
   spec midway = self
-  their_reserve = into_values(take other.reserve)
-  spec spares = their_reserve
-  prove if are_compatible {
-    every x: Item { holds(their_reserve, x) == given.is_in_reserve(x) }
-  }
-
-  // No key is both a member's and in their reserve, so only a key of ours makes one a repeat.
+  join(edit waiting, @take_in(into_values(take other.reserve)))
   proof if are_compatible {
-    keys_are_unique(given)
-    keys_are_unique(before)
-    keys_are_unique(emptied)
-    keys_are_unique(midway)
+    merging_loses_only_repeats(before, given, emptied, midway, self)
   }
-
-  prove if are_compatible { keys_agree(given.items, given.items, @key_of) }
-  prove if are_compatible { keys_agree(spares, spares, @key_of) }
-  join(edit waiting, @take_in(their_reserve))
-  prove if are_compatible { midway.has_gained_all(emptied, given.items) }
-  prove if are_compatible { @has_gained_all(midway, spares) }
 
   // Their members go first, since those usually beat most of their reserve.
   _ = @place_in_given_order(their_members)
