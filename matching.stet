@@ -68,12 +68,23 @@ fn SetView.decide_acts_like(self, other: SetView<Item, K>) -> Bool {
   claim if our_set.acts_like(their_set) { result }
   claim if result and our_set.is_valid() and their_set.is_valid() { our_set.acts_like(their_set) }
 
+  prove identical(our_set.criteria, @criteria) and identical(their_set.criteria, other.criteria)
+  prove identical(our_set.items, @items) and identical(their_set.items, other.items)
   if other.items.any(item => @key_of(item) != other.key_of(item)) { return false }
   if @key_of != other.key_of and @items.any(item => @key_of(item) != other.key_of(item)) {
     return false
   }
 
   for at, criterion in @criteria {
+    invariant if our_set.is_valid() and their_set.is_valid() {
+      every i in 0..at {
+        rank_alike(@criteria, other.criteria, i, other.items)
+          and (are_equal_at(@criteria, other.criteria, i)
+            or rank_alike(@criteria, other.criteria, i, @items + other.items))
+      }
+    }
+
+    prove are_equal_at(@criteria, other.criteria, at) == (criterion == other.criteria[at])
     ours = if criterion == other.criteria[at] { @items[..0] } else { @items[..] }
     if not @decide_rank_alike(other, at, ours) { return false }
   }
