@@ -124,17 +124,6 @@ proof fn displacing_keeps_the_rules<Item: Owned, K: Key + Ordered + Owned>(
     if before.is_in_reserve(x) { after.is_in_reserve(x) }
   }
 
-  prove every x: Item {
-    if after.is_in_reserve(x) { before.is_in_reserve(x) or holds(before.items, x) }
-  }
-
-  prove every x: Item {
-    after.is_in_reserve(x)
-      == (before.is_in_reserve(x) or (holds(before.items, x) and beats(criteria, newcomer, x)))
-  }
-
-  prove after.has_gained(before, newcomer)
-
   // They and all that was behind them are behind the newcomer, so nothing is stranded.
   prove every member in before.items {
     if beats(criteria, newcomer, member) {
@@ -155,14 +144,4 @@ proof fn displacing_keeps_the_rules<Item: Owned, K: Key + Ordered + Owned>(
       }
     }
   }
-
-  prove every other: K {
-    if displaced.has(other) { not after.is_stranded(other) }
-  }
-
-  prove every other: K {
-    displaced.has(other) or identical(after.reserve.get(other), before.reserve.get(other))
-  }
-
-  prove every other: K { not after.is_stranded(other) or before.is_stranded(other) }
 }

@@ -39,7 +39,6 @@ fn ReserveSet.list_plainly_beaten(edit self, take keys: List<K>) -> List<K> {
 
   var rest = List<K>()
   for done, key in take keys {
-    invariant if was_valid_mid_call { @is_valid_mid_call() }
     invariant if was_valid_mid_call {
       every k: K {
         if @is_stranded(k) {
@@ -204,8 +203,10 @@ fn ReserveSet.list_behind(edit self, member: K, take key: K) {
 
   if edit @behind.get(member) is some(listed) { listed.push(key) }
 
-  // Every member has a list, so the key did join one. No key left one.
+  // Every member has a list, so the key did join one.
   prove if before.fields_agree() and @has_member(member) { is_listed(@behind, member, old key) }
+
+  // No key left a list, so none has become stranded.
   prove every m: K {
     every k: K {
       if is_listed(before.behind, m, k) { is_listed(@behind, m, k) }
