@@ -3,8 +3,10 @@
 set -eu
 
 package=$PWD
-project=$(mktemp -d)
-trap 'rm -rf "$project"' EXIT
+scratch=$(mktemp -d)
+trap 'rm -rf "$scratch"' EXIT
+project=$scratch/project
+mkdir "$project"
 cd "$project"
 
 fail() {
@@ -38,15 +40,31 @@ fn main() {
 END
 stet prove > log 2>&1 || fail "a user's own criterion needn't be proved safe"
 
-# The examples are joined into one file, with their imports first.
+# Prints the README's first block that's marked with this language.
+first_block() {
+  awk -v fence='```'"$1" '$0 == fence { inside = 1; next } inside && /^```/ { exit } inside' \
+    "$package/README.md"
+}
+
+# A newcomer runs the README's commands, pastes its first program, and runs that.
+mkdir "$scratch/newcomer"
+(
+  cd "$scratch/newcomer" &&
+    eval "$(first_block sh | sed 's|PATH/TO/THIS/FOLDER|"$package"|')" > "$project/log" 2>&1 &&
+    first_block stet > src/main.stet &&
+    stet run > printed 2> "$project/log" &&
+    first_block text | diff - printed > "$project/log"
+) || fail "the README's first program prints what's shown"
+
+# The later examples are added to that program, with their imports first.
 sed -n '/^```stet$/,/^```$/p' "$package/README.md" | grep -v '^```' > examples
-{ grep '^import' examples; grep -v '^import' examples; } > src/readme.tests
-stet test src/readme.tests > log 2>&1 || fail "the README's examples pass"
-grep -qw '3 tests' log || fail "the README's examples are run"
+{ grep '^import' examples; grep -v '^import' examples; } > src/main.stet
+stet test src/main.stet > log 2>&1 || fail "the README's examples pass"
+grep -qw '2 tests' log || fail "the README's examples are run"
 
 # Users copy the README's planner, so its key function is tried on journeys that it doesn't show.
 planner_key=$(sed -n 's/.*ReserveSet.new(\([a-z_]*\), \[by_its_fare.*/\1/p' examples)
-cat >> src/readme.tests << END
+cat >> src/main.stet << END
 
 test "two journeys that leave together are both considered" {
   train = Departure { time: 600, journey: Journey { name: "train", fare: 50, minutes: 120 } }
@@ -65,7 +83,7 @@ test "keys tell journeys apart, and put them in order of time" (a: Departure, b:
   }
 }
 END
-stet test src/readme.tests > log 2>&1 || fail "the README's planner loses no journey"
+stet test src/main.stet > log 2>&1 || fail "the README's planner loses no journey"
 
 # Every proof takes it that only the set's own calls change it.
 for misuse in 'set.items.push(1)' 'set.criteria.clear()' 'set.key_of = itself'; do
